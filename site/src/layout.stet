@@ -1,0 +1,46 @@
+// Where things are in the cross-section. Lengths are in cells of the buried sand's grid. x runs
+// from the river toward the farm, and y runs up from the level of the field.
+pub const columns = 180
+pub const rows = 30
+pub const cell_count = columns * rows
+
+// A blanket of clay lies between the field and the sand.
+pub const clay_depth = 7
+
+// In this many columns on the left, the river has cut through the clay and runs on bare sand.
+pub const riverbed_columns = 22
+
+pub type Column = Int where 0 <= it < columns
+
+// Cells are numbered in rows, from the one just under the clay.
+pub type Cell = Int where 0 <= it < cell_count
+
+// The weak spots in the clay, where water can break out.
+pub table Outlet | column: Column | label: Str {
+  toe            | 85             | "Bank toe"
+  post           | 103            | "Fence post"
+  molehill       | 121            | "Molehill"
+  stump          | 139            | "Old stump"
+}
+
+pub const outlet_count = 4
+
+// The cell at the bottom of an outlet's crack.
+pub fn Outlet.throat(self) -> Cell { @column }
+
+pub type Side = left | right | above | below
+
+pub fn neighbor(cell: Cell, side: Side) -> Cell? {
+  claim if result is some(other) { are_adjacent(cell, other) }
+
+  match side {
+    :left => if cell % columns == 0 { none } else { cell - 1 }
+    :right => if cell % columns == columns - 1 { none } else { cell + 1 }
+    :above => Cell.of(cell - columns)
+    :below => Cell.of(cell + columns)
+  }
+}
+
+pub fn are_adjacent(a: Cell, b: Cell) -> Bool {
+  (a % columns - b % columns).abs() + (a / columns - b / columns).abs() == 1
+}

@@ -1,0 +1,151 @@
+// The buried sand, and the account of every grain that has left it. Other modules choose which
+// moves to try, but can only make them through these methods, so the rules here hold whatever they
+// do.
+import ./layout { Cell, Outlet, are_adjacent, cell_count, outlet_count }
+
+pub const grains_per_cell = 4
+
+pub type Missing = Int where 0 <= it <= grains_per_cell
+
+// Water pressure is measured as head, the height to which it would lift water. Sand's `grip` is the
+// least drop in head, from one cell to the next, that pulls a grain loose.
+pub type Soil = sand(grip: F64) | clay
+
+// A grain in the water. `number` says how many were carried off before it.
+pub data Grain { number: Int, came_from: Cell }
+
+// A cell is open if it has a `reach`, which is how far along the tunnels it was from an outlet when
+// it opened. An open cell has room for one grain to pass at a time.
+pub type Sand {
+  pub readonly soil: List<Soil>,
+  pub readonly missing: List<Missing>,
+  pub readonly reach: List<Int?>,
+  pub readonly carried: List<Grain?>,
+  pub readonly heaps: List<Int>,
+  pub readonly lifted: Int = 0,
+}
+  where soil.size == cell_count
+    and missing.size == cell_count
+    and reach.size == cell_count
+    and carried.size == cell_count
+    and heaps.size == outlet_count
+  // Every grain that's missing from underground is in the water or at an outlet.
+  claim @missing.sum() == @carried.count(grain => grain is not none) + @heaps.sum()
+  claim @missing.sum() == @lifted
+  claim every heap in @heaps { heap >= 0 }
+  // No grain is ever inside solid ground, and clay never wears away.
+  claim every cell in 0..cell_count { @carried[cell] is none or @reach[cell] is not none }
+  claim every cell in 0..cell_count { @soil[cell] is :sand(_) or @missing[cell] == 0 }
+  // There are no sealed caves: each open cell is an outlet's throat, or has lost all of its grains
+  // and is next to an open cell that's nearer to one.
+  claim every cell in 0..cell_count {
+    if @reach[cell] is some(steps) {
+      (steps == 0 and is_throat(cell))
+        or (steps > 0 and @missing[cell] == grains_per_cell and leads_out(@reach, cell, steps))
+    }
+  }
+
+spec fn is_throat(cell: Cell) -> Bool {
+  any outlet: Outlet { outlet.throat() == cell }
+}
+
+spec fn leads_out(reach: [Int?], cell: Cell, steps: Int) -> Bool {
+  any next in 0..cell_count {
+    are_adjacent(cell, next) and reach.get(next) == some(some(steps - 1))
+  }
+}
+
+pub fn Sand.new(take soil: List<Soil>) -> Sand {
+  require soil.size == cell_count
+  claim result.lifted == 0 and result.reach.all(steps => steps is none)
+
+  Sand {
+    soil,
+    missing: List.filled(cell_count, 0),
+    reach: List.filled(cell_count, none),
+    carried: List.filled(cell_count, none),
+    heaps: List.filled(outlet_count, 0),
+  }
+}
+
+pub fn Sand.is_open(self, cell: Cell) -> Bool { @reach[cell] is not none }
+
+pub fn Sand.has_room(self, cell: Cell) -> Bool { @is_open(cell) and @carried[cell] is none }
+
+pub fn Sand.has_burst(self, outlet: Outlet) -> Bool { @is_open(outlet.throat()) }
+
+pub fn Sand.grains_in_water(self) -> Int { @carried.count(grain => grain is not none) }
+
+// Cracks the clay at an outlet, which gives the sand beside its throat somewhere to go.
+pub fn Sand.burst(edit self, outlet: Outlet) {
+  claim @has_burst(outlet)
+  claim identical(self, Sand { ..old self, reach: @reach })
+
+  if not @has_burst(outlet) { @reach[outlet.throat()] = 0 }
+}
+
+// Tries to pull one grain out of the cell `from`, into the water in `to`.
+pub fn Sand.lift(edit self, from: Cell, to: Cell, heads: [F64]) -> Bool {
+  require heads.size == cell_count
+  spec is_strong = (old @soil)[from] is :sand(grip) and heads[from] - heads[to] >= grip
+  spec has_grain = old @reach[from] is none and old @missing[from] < grains_per_cell
+  spec has_space =
+    are_adjacent(from, to) and old @reach[to] is not none and old @carried[to] is none
+
+  // A grain is carried off just when the flow is strong enough and there's space to receive it.
+  claim result == (is_strong and has_grain and has_space)
+  claim result or identical(self, old self)
+  claim if result {
+    @missing[from] == old @missing[from] + 1 and @carried[to] is not none
+  }
+
+  claim every other in 0..cell_count { other == from or @missing[other] == (old @missing)[other] }
+  claim @heaps == old @heaps
+
+  :sand(needed) = @soil[from] else return false
+  steps = @reach[to] else return false
+  if @is_open(from) or @missing[from] == grains_per_cell { return false }
+  if not (are_adjacent(from, to) and @has_room(to)) { return false }
+  if not (heads[from] - heads[to] >= needed) { return false }
+
+  @carried[to] = Grain { number: @lifted, came_from: from }
+  @missing[from] += 1
+  @lifted += 1
+  if @missing[from] == grains_per_cell { @reach[from] = steps + 1 }
+  true
+}
+
+// Tries to move the grain in `from` one cell downstream.
+pub fn Sand.drift(edit self, from: Cell, to: Cell, heads: [F64]) -> Bool {
+  require heads.size == cell_count
+  spec is_downstream = are_adjacent(from, to) and heads[to] < heads[from]
+
+  claim result == (is_downstream and old @carried[from] is not none and old @has_room(to))
+  claim if result { @carried[from] is none and @carried[to] is not none }
+  claim result or identical(self, old self)
+  claim identical(self, Sand { ..old self, carried: @carried })
+
+  grain = @carried[from] else return false
+  if not (are_adjacent(from, to) and @has_room(to) and heads[to] < heads[from]) { return false }
+
+  @carried[to] = Grain { number: grain.number, came_from: from }
+  @carried[from] = none
+  true
+}
+
+// Brings the grain in an outlet's throat, if there is one, up to that outlet's heap.
+pub fn Sand.cast_up(edit self, outlet: Outlet) -> Bool {
+  claim result == (old @carried[outlet.throat()] is not none)
+  claim @heaps[Int(outlet)] == old @heaps[Int(outlet)] + (if result { 1 } else { 0 })
+  claim every other: Outlet {
+    other == outlet or @heaps[Int(other)] == (old @heaps)[Int(other)]
+  }
+
+  claim @missing == old @missing
+
+  if @carried[outlet.throat()] is none { return false }
+
+  @carried[outlet.throat()] = none
+  @heaps[Int(outlet)] += 1
+  true
+}
