@@ -44,3 +44,20 @@ pub fn neighbor(cell: Cell, side: Side) -> Cell? {
 pub fn are_adjacent(a: Cell, b: Cell) -> Bool {
   (a % columns - b % columns).abs() + (a / columns - b / columns).abs() == 1
 }
+
+// Bags are stacked in slots, each as wide as one bag.
+pub const slot_width = 3
+pub const slot_count = columns / slot_width
+
+pub type Slot = Int where 0 <= it < slot_count
+
+pub fn Outlet.slot(self) -> Slot { @column / slot_width }
+
+// The bank rises from the riverbed to a flat crest, and comes down to the field at its toe.
+pub const crest_height = 19
+pub const crest_start = 48
+pub const crest_end = 57
+pub const bank_toe = 78
+
+// The field ends where the farmyard begins.
+pub const yard_start = 147

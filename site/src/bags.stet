@@ -1,0 +1,103 @@
+// The player's sandbags. Each is on the pile, in a stack, or torn.
+import ./layout { Outlet, Slot, slot_count, slot_width }
+
+pub const supply = 30
+pub const tallest_stack = 6
+pub const bag_height = 1.5
+
+// A ring's walls stand this many slots from its outlet.
+pub const ring_radius = 2
+
+pub type Stack = Int where 0 <= it <= tallest_stack
+
+pub type Bags { pub readonly pile: Int, pub readonly stacks: List<Stack>, pub readonly torn: Int }
+  where stacks.size == slot_count
+  claim @pile + @stacks.sum() + @torn == supply and @pile >= 0 and @torn >= 0
+  claim every slot in 0..slot_count { @stacks[slot] == 0 or is_level(slot) }
+
+pub fn Bags.new() -> Bags {
+  claim result.pile == supply
+
+  Bags { pile: supply, stacks: List.filled(slot_count, 0), torn: 0 }
+}
+
+// Bags only stand on the crest and in the field.
+pub fn is_level(slot: Slot) -> Bool {
+  x = slot * slot_width
+  layout.crest_start <= x < layout.crest_end or layout.bank_toe <= x < layout.yard_start
+}
+
+pub fn Bags.can_lay(self, slot: Slot) -> Bool {
+  @pile > 0 and is_level(slot) and @stacks[slot] < tallest_stack
+}
+
+pub fn Bags.lay(edit self, slot: Slot) {
+  spec fits = old @pile > 0 and is_level(slot) and old @stacks[slot] < tallest_stack
+
+  claim @stacks[slot] == old @stacks[slot] + (if fits { 1 } else { 0 })
+  claim every other in 0..slot_count { other == slot or @stacks[other] == (old @stacks)[other] }
+  claim @torn == old @torn
+
+  if not @can_lay(slot) { return }
+  @pile -= 1
+  @stacks[slot] += 1
+}
+
+pub fn Bags.take_back(edit self, slot: Slot) {
+  claim @stacks[slot] == max(old @stacks[slot] - 1, 0)
+  claim every other in 0..slot_count { other == slot or @stacks[other] == (old @stacks)[other] }
+  claim @torn == old @torn
+
+  if @stacks[slot] == 0 { return }
+  @stacks[slot] -= 1
+  @pile += 1
+}
+
+// Tears every bag in a stack, as when the pressure blows a cap off.
+pub fn Bags.tear(edit self, slot: Slot) {
+  claim @stacks[slot] == 0 and @torn == old @torn + old @stacks[slot] and @pile == old @pile
+
+  @torn += @stacks[slot]
+  @stacks[slot] = 0
+}
+
+pub fn Bags.mend(edit self) {
+  claim @torn == 0 and @stacks == old @stacks
+
+  @pile += @torn
+  @torn = 0
+}
+
+// Seen in cross-section, a ring is a wall on each side of its outlet.
+pub fn ring_walls(outlet: Outlet) -> [Slot; 2] {
+  [outlet.slot() - ring_radius, outlet.slot() + ring_radius]
+}
+
+// A ring only holds water up to its lower wall.
+pub fn Bags.ring_height(self, outlet: Outlet) -> Stack {
+  [left, right] = ring_walls(outlet)
+  min(@stacks[left], @stacks[right])
+}
+
+pub fn Bags.can_raise_ring(self, outlet: Outlet) -> Bool {
+  [left, right] = ring_walls(outlet)
+  needed = if @stacks[left] == @stacks[right] { 2 } else { 1 }
+  @ring_height(outlet) < tallest_stack and @pile >= needed
+}
+
+pub fn Bags.raise_ring(edit self, outlet: Outlet) {
+  claim if old @can_raise_ring(outlet) { @ring_height(outlet) == old @ring_height(outlet) + 1 }
+
+  // No bag is spent on half a course, which would hold no more water than before.
+  claim identical(self, old self) or @ring_height(outlet) > old @ring_height(outlet)
+  claim @pile >= old @pile - 2
+
+  if not @can_raise_ring(outlet) { return }
+  [left, right] = ring_walls(outlet)
+  height = @ring_height(outlet)
+  if @stacks[left] == height { @lay(left) }
+  if @stacks[right] == height { @lay(right) }
+}
+
+// The number of bags that lie right on top of an outlet.
+pub fn Bags.cap(self, outlet: Outlet) -> Stack { @stacks[outlet.slot()] }
