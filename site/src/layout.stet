@@ -12,8 +12,16 @@ pub const riverbed_columns = 22
 
 pub type Column = Int where 0 <= it < columns
 
-// Cells are numbered in rows, from the one just under the clay.
+// Row 0 is just under the clay.
+pub type Row = Int where 0 <= it < rows
+
+// Cells are numbered down each column in turn. That keeps neighbors' numbers close together, which
+// makes the seepage quick to solve.
 pub type Cell = Int where 0 <= it < cell_count
+
+pub fn cell_at(column: Column, row: Row) -> Cell { column * rows + row }
+pub fn column_of(cell: Cell) -> Column { cell / rows }
+pub fn row_of(cell: Cell) -> Row { cell % rows }
 
 // The weak spots in the clay, where water can break out.
 pub table Outlet | column: Column | label: Str {
@@ -26,7 +34,7 @@ pub table Outlet | column: Column | label: Str {
 pub const outlet_count = 4
 
 // The cell at the bottom of an outlet's crack.
-pub fn Outlet.throat(self) -> Cell { @column }
+pub fn Outlet.throat(self) -> Cell { cell_at(@column, 0) }
 
 pub type Side = left | right | above | below
 
@@ -34,15 +42,15 @@ pub fn neighbor(cell: Cell, side: Side) -> Cell? {
   claim if result is some(other) { are_adjacent(cell, other) }
 
   match side {
-    :left => if cell % columns == 0 { none } else { cell - 1 }
-    :right => if cell % columns == columns - 1 { none } else { cell + 1 }
-    :above => Cell.of(cell - columns)
-    :below => Cell.of(cell + columns)
+    :left => Cell.of(cell - rows)
+    :right => Cell.of(cell + rows)
+    :above => if row_of(cell) == 0 { none } else { cell - 1 }
+    :below => if row_of(cell) == rows - 1 { none } else { cell + 1 }
   }
 }
 
 pub fn are_adjacent(a: Cell, b: Cell) -> Bool {
-  (a % columns - b % columns).abs() + (a / columns - b / columns).abs() == 1
+  (column_of(a) - column_of(b)).abs() + (row_of(a) - row_of(b)).abs() == 1
 }
 
 // Bags are stacked in slots, each as wide as one bag.
