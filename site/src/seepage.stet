@@ -5,7 +5,7 @@ import ./network { Network, Solver }
 import ./sand { Sand }
 
 // How easily water passes through each of these, compared with sand.
-const tunnel_ease = 150.0
+const tunnel_ease = 300.0
 const clay_ease = 0.01
 const riverbed_ease = 1.0
 const inland_ease = 0.0025

@@ -3,8 +3,8 @@ import shading { Vec2, noise, random, vec2 }
 import ./layout { Cell, cell_count, column_of, row_of }
 import ./sand { Soil }
 
-const loosest_grip = 0.06
-const firmest_grip = 0.40
+const loosest_grip = 0.03
+const firmest_grip = 0.45
 
 pub fn lay_down(seed: u16) -> List<Soil> {
   // Each seed looks at a different part of the same noise.
@@ -17,7 +17,7 @@ fn soil_at(cell: Cell, offset: Vec2) -> Soil {
   if is_in_keel(at) or is_in_lens(at, offset) { return :clay }
 
   seams = noise((at + offset) * vec2(0.13, 0.24))
-  packing = seams * 0.6 + noise((at + offset) * 0.9) * 0.4
+  packing = seams * 0.45 + noise((at + offset) * 3) * 0.55
   :sand(loosest_grip + F64(packing * packing) * (firmest_grip - loosest_grip))
 }
 
@@ -31,5 +31,5 @@ fn is_in_keel(at: Vec2) -> Bool {
 fn is_in_lens(at: Vec2, offset: Vec2) -> Bool {
   tilted = vec2(at.x, at.y + at.x * 0.08) - offset
   lumps = noise(tilted * vec2(0.1, 0.26)) * 0.85 + noise(tilted * 0.3) * 0.15
-  lumps > 0.76 + max(4 - at.y, 0) * 0.12
+  lumps > 0.76 + max(9 - at.y, 0) * 0.04
 }
