@@ -1,9 +1,9 @@
 // The player's sandbags. Each is on the pile, in a stack, or torn.
 import ./layout { Outlet, Slot, slot_count, slot_width }
 
-pub const supply = 30
+pub const supply = 36
 pub const tallest_stack = 6
-pub const bag_height = 1.5
+pub const bag_height = 1.75
 
 // A ring's walls stand this many slots from its outlet.
 pub const ring_radius = 2
@@ -59,13 +59,6 @@ pub fn Bags.tear(edit self, slot: Slot) {
 
   @torn += @stacks[slot]
   @stacks[slot] = 0
-}
-
-pub fn Bags.mend(edit self) {
-  claim @torn == 0 and @stacks == old @stacks
-
-  @pile += @torn
-  @torn = 0
 }
 
 // Seen in cross-section, a ring is a wall on each side of its outlet.

@@ -3,7 +3,7 @@ test "bags stand on the crest and in the field, but not in the river, on a slope
   for slot in 0..slot_count { bags.lay(slot) }
   stacked = List.filled_by(slot_count, slot => slot).filter(slot => bags.stacks[slot] == 1)
   expect stacked[..5] == [16, 17, 18, 26, 27] and stacked.last() == 48
-  expect bags.pile == 4
+  expect bags.pile == 10
 }
 
 test "a lopsided ring is evened up with one bag" {
@@ -11,7 +11,7 @@ test "a lopsided ring is evened up with one bag" {
   bags.lay(26)
   expect bags.ring_height(:toe) == 0
   bags.raise_ring(:toe)
-  expect bags.stacks[26..=30] == [1, 0, 0, 0, 1] and bags.pile == 28
+  expect bags.stacks[26..=30] == [1, 0, 0, 0, 1] and bags.pile == 34
 }
 
 test "rings stop at six courses, and the last bag isn't spent on half of one" {
@@ -21,16 +21,14 @@ test "rings stop at six courses, and the last bag isn't spent on half of one" {
     for _ in 0..9 { bags.raise_ring(outlet) }
   }
 
-  expect Outlet.all.map(outlet => bags.ring_height(outlet)) == [6, 6, 2, 0]
+  expect Outlet.all.map(outlet => bags.ring_height(outlet)) == [6, 6, 5, 0]
   expect bags.pile == 1
 }
 
-test "a torn bag can't be taken back until it's mended" {
+test "a torn bag can't be taken back" {
   var bags = Bags()
   bags.lay(28)
   bags.tear(28)
   bags.take_back(28)
-  expect bags.pile == 29
-  bags.mend()
-  expect bags.pile == 30
+  expect bags.pile == 35
 }

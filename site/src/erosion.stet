@@ -4,7 +4,7 @@ import ./layout { Cell, Side, are_adjacent, cell_count, neighbor }
 import ./sand { Sand }
 
 // The chance that a grain comes loose in one turn, where the drop in head is twice its grip.
-const looseness = 0.16
+const looseness = 0.065
 
 // Gives the water in each open cell one tug at each of its walls. Returns whether a tunnel grew.
 pub fn scour(edit ground: Sand, heads: [F64], edit rng: Rng) -> Bool {

@@ -62,7 +62,7 @@ pub type Slot = Int where 0 <= it < slot_count
 pub fn Outlet.slot(self) -> Slot { @column / slot_width }
 
 // The bank rises from the riverbed to a flat crest, and comes down to the field at its toe.
-pub const crest_height = 19
+pub const crest_height = 18
 pub const crest_start = 48
 pub const crest_end = 57
 pub const bank_toe = 78

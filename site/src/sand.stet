@@ -3,7 +3,7 @@
 // do.
 import ./layout { Cell, Outlet, are_adjacent, cell_count, outlet_count }
 
-pub const grains_per_cell = 4
+pub const grains_per_cell = 3
 
 pub type Missing = Int where 0 <= it <= grains_per_cell
 

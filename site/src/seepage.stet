@@ -5,10 +5,10 @@ import ./network { Network, Solver }
 import ./sand { Sand }
 
 // How easily water passes through each of these, compared with sand.
-const tunnel_ease = 300.0
+const tunnel_ease = 600.0
 const clay_ease = 0.01
 const riverbed_ease = 1.0
-const inland_ease = 0.0025
+const inland_ease = 0.001
 
 // How an outlet's throat is joined to the water that stands on top of it.
 data Vent { ease: F64 = 0.0, pool_level: F64 = 0.0 }

@@ -1,14 +1,14 @@
 // Lays down the ground for a new valley. Loose seams and lenses of clay make the tunnels wander.
-import shading { Vec2, noise, random, vec2 }
+import shading { Vec2, floor, noise, random, vec2 }
 import ./layout { Cell, cell_count, column_of, row_of }
 import ./sand { Soil }
 
-const loosest_grip = 0.03
-const firmest_grip = 0.45
+const loosest_grip = 0.04
+const firmest_grip = 0.22
 
 pub fn lay_down(seed: u16) -> List<Soil> {
   // Each seed looks at a different part of the same noise.
-  offset = vec2(random(seed), random(-Int(seed) - 1)) * 900
+  offset = (vec2(random(seed), random(-Int(seed) - 1)) * 900).map(floor)
   List.filled_by(cell_count, cell => soil_at(cell, offset))
 }
 
@@ -17,7 +17,7 @@ fn soil_at(cell: Cell, offset: Vec2) -> Soil {
   if is_in_keel(at) or is_in_lens(at, offset) { return :clay }
 
   seams = noise((at + offset) * vec2(0.13, 0.24))
-  packing = seams * 0.45 + noise((at + offset) * 3) * 0.55
+  packing = seams * 0.3 + noise((at + offset) * 3) * 0.7
   :sand(loosest_grip + F64(packing * packing) * (firmest_grip - loosest_grip))
 }
 

@@ -11,7 +11,7 @@ const top_speed = 25.0
 pub const step_seconds = 1.0 / 60.0
 
 // The depth of water that the field's drains take away each second.
-const drainage = 0.2
+const drainage = 0.45
 
 // The steepest slope that an undermined bank can keep.
 const slumped_slope = 0.22

@@ -13,7 +13,7 @@ test "a spring fills its ring to the brim, and only wets the field outside" {
     surface.drain()
   }
 
-  brim = F64(courses) * 1.5
+  brim = F64(courses) * 1.75
   expect brim < surface.depths[101] < brim + 1.0
   expect surface.depths[114] < 1.0 and surface.depths[170] == 0.0
 }
@@ -30,10 +30,10 @@ test "flowing makes no water and loses none" (splashes: List<(Column, u8)>) {
 
 test "a river above the crest spills over, unless a bag is in its way" {
   has_bag = each(false, true)
-  var surface = Surface(19.0), wall = Bags()
+  var surface = Surface(18.0), wall = Bags()
   if has_bag { wall.lay(17) }
   for step in 0..900 {
-    surface.set_river(19.0 + min(F64(step) / 600.0, 1.0))
+    surface.set_river(18.0 + min(F64(step) / 600.0, 1.0))
     surface.flow(wall)
   }
 

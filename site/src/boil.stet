@@ -1,0 +1,36 @@
+// A weak spot in the clay, which becomes a sand boil when the water under it breaks through.
+import random { Rng }
+import ./bags { Stack }
+import ./layout { Outlet }
+
+// Clay and caps both give way after being overloaded for this long, which gives a warning.
+const endurance_seconds = 3.0
+
+// `strength` is the head that the unbroken clay can hold down. `strain` runs from 0.0 to 1.0, where
+// whatever seals the outlet gives way. `grain_rate` is in grains a second, averaged over the last
+// few.
+pub data Boil { outlet: Outlet, strength: F64, strain: F64 = 0.0, grain_rate: F64 = 0.0 }
+
+// The clay is thinner farther from the bank, so any of the weak spots may be the next to go.
+pub fn Boil.new(outlet: Outlet, edit rng: Rng) -> Boil {
+  Boil { outlet, strength: 3.2 - F64(Int(outlet)) * 0.15 + rng.float() * 1.6 }
+}
+
+// The head that a cap can hold down. Even the tallest can't hold the river with no outlet open.
+pub fn cap_strength(bags_on_top: Stack) -> F64 {
+  if bags_on_top == 0 { 0.0 } else { 6.5 + F64(bags_on_top) * 0.5 }
+}
+
+// Loads the seal with `head` for a while, and returns whether it gives way.
+pub fn Boil.bear(edit self, head: F64, limit: F64, seconds: F64) -> Bool {
+  change = seconds / endurance_seconds
+  @strain = max(@strain + (if head > limit { change } else { -change }), 0.0)
+  if @strain < 1.0 { return false }
+
+  @strain = 0.0
+  true
+}
+
+pub fn Boil.count_grains(edit self, grains: F64, seconds: F64) {
+  @grain_rate += (grains - @grain_rate * seconds) * 0.35
+}

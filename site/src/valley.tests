@@ -1,0 +1,118 @@
+fn run_for(edit valley: Valley, seconds: Int) {
+  for _ in 0..seconds * 60 { valley.step() }
+}
+
+fn run_flood(edit valley: Valley) {
+  while valley.phase is :flooding { valley.step() }
+}
+
+// The nearer an outlet is to the bank, the higher its ring.
+fn build_rings(edit valley: Valley) {
+  for index, courses in [6, 5, 4, 2] {
+    for _ in 0..courses { valley.bags.raise_ring(Outlet.all[index]) }
+  }
+}
+
+test "left alone, the bank is undermined and the farm is flooded" {
+  set_time_limit(120s)
+  var valley = Valley(each(1, 2), 1)
+  run_flood(edit valley)
+  expect valley.phase == :collapsing(:undermined)
+  expect valley.surface.depths[170] == 0.0
+
+  run_for(edit valley, 15)
+  expect valley.phase == :lost(:undermined)
+  expect valley.surface.depths[170] > 2.0
+}
+
+test "rings save the same bank" {
+  set_time_limit(120s)
+  var valley = Valley(each(1, 2), 1)
+  build_rings(edit valley)
+  run_flood(edit valley)
+  expect valley.phase == :held and valley.ground.lifted > 0
+}
+
+test "a ring raises a pool, which slows both the water and the sand" {
+  set_time_limit(120s)
+  var open = Valley(1, 1)
+  run_for(edit open, 15)
+  var ringed = copy open
+  for _ in 0..4 { ringed.bags.raise_ring(:toe) }
+  run_for(edit open, 20)
+  run_for(edit ringed, 20)
+
+  // The pool stops short of its brim at 7.0, since the pressure finds other outlets.
+  expect ringed.surface.depths[85] > 5.0 and open.surface.depths[85] < 2.0
+  expect ringed.seepage.outflow(:toe) < open.seepage.outflow(:toe) / 2.0
+  expect ringed.boils[0].grain_rate < open.boils[0].grain_rate / 2.0
+}
+
+test "a cap stops its boil, and the pressure breaks out somewhere new" {
+  set_time_limit(120s)
+  var open = Valley(1, 1)
+  run_for(edit open, 20)
+  var capped = copy open
+  for _ in 0..6 { capped.bags.lay(Outlet.toe.slot()) }
+  before = capped.ground.heaps[0]
+  run_for(edit open, 5)
+  run_for(edit capped, 5)
+
+  expect capped.ground.heaps[0] == before < open.ground.heaps[0]
+  expect Outlet.all.any(outlet => capped.is_running(outlet) and not open.is_running(outlet))
+}
+
+test "caps on every outlet can't hold the river" {
+  set_time_limit(120s)
+  var valley = Valley(1, 1)
+  for outlet in Outlet.all {
+    for _ in 0..6 { valley.bags.lay(outlet.slot()) }
+  }
+
+  run_for(edit valley, 25)
+  expect valley.bags.torn >= 6 and valley.is_running(:toe)
+}
+
+test "the second flood tops the bank, unless there's a bag on the crest" {
+  set_time_limit(120s)
+  has_bag = each(false, true)
+  var valley = Valley(1, 2)
+  build_rings(edit valley)
+  if has_bag { valley.bags.lay(17) }
+  run_flood(edit valley)
+  expect valley.phase == (if has_bag { :held } else { :collapsing(:overtopped) })
+}
+
+// The last flood is meant to be hard, so this one plan doesn't hold it on every ground.
+test "the last flood can be held" {
+  set_time_limit(120s)
+  var valley = Valley(5, 3)
+  build_rings(edit valley)
+  for _ in 0..2 { valley.bags.lay(17) }
+  run_flood(edit valley)
+  expect valley.phase == :held
+}
+
+// Sand's proofs take the heads on trust, so this checks that it's given the real ones.
+test "every grain that leaves was pulled by the seepage into an open cell" {
+  set_time_limit(120s)
+  var valley = Valley(3, 1)
+  run_for(edit valley, 15)
+  for _ in 0..200 {
+    before = copy valley.ground.missing
+    for _ in 0..steps_per_turn { valley.step() }
+    for cell in 0..layout.cell_count {
+      if valley.ground.missing[cell] != before[cell] { expect is_pulled(valley, cell) }
+    }
+  }
+
+  expect valley.ground.lifted > 50
+}
+
+fn is_pulled(valley: Valley, cell: layout.Cell) -> Bool {
+  :sand(grip) = valley.ground.soil[cell] else return false
+  heads = valley.seepage.heads
+  layout.Side.all
+    .filter_map(side => layout.neighbor(cell, side))
+    .any(next => valley.ground.is_open(next) and heads[cell] - heads[next] >= grip)
+}
