@@ -29,7 +29,7 @@ fn is_in_keel(at: Vec2) -> Bool {
 
 // Lenses keep clear of the top rows, so that none can plug an outlet or the riverbed.
 fn is_in_lens(at: Vec2, offset: Vec2) -> Bool {
-  tilted = vec2(at.x, at.y + at.x * 0.08) - offset
-  lumps = noise(tilted * vec2(0.1, 0.26)) * 0.85 + noise(tilted * 0.3) * 0.15
-  lumps > 0.76 + max(9 - at.y, 0) * 0.04
+  tilted = vec2(at.x + at.y * 2.5, at.y + at.x * 0.08) - offset
+  lumps = noise(tilted * vec2(0.07, 0.36)) * 0.88 + noise(tilted * 0.2) * 0.12
+  lumps > 0.78 + max(9 - at.y, 0) * 0.04
 }

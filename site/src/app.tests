@@ -1,0 +1,58 @@
+import shading { Rgb, rgb }
+import test_tabs { BrowserTab, css, open_blank_tab, wait }
+
+with test_tabs
+
+// Drawing in software is slow, so it's off except just before a look.
+fn open_valley() -> BrowserTab {
+  tab = open_blank_tab()
+  tab.add_gpu()
+  tab.resize(900, 420)
+  tab.set_frame_rate(5)
+  tab.visit("/")
+  tab.set_gpu_drawing(false)
+  wait(600ms)
+  tab
+}
+
+fn draw(tab: BrowserTab) {
+  tab.set_gpu_drawing(true)
+  wait(400ms)
+  tab.set_gpu_drawing(false)
+}
+
+// In this window a cell is five pixels, and the top edge is 41 cells above the field.
+fn color(tab: BrowserTab, x: F64, y: F64) -> Rgb {
+  seen = tab.color_at(css("canvas"), x * 5.0, (41.0 - y) * 5.0)
+  rgb(F32(seen.r), F32(seen.g), F32(seen.b))
+}
+
+fn is_water(seen: Rgb) -> Bool { seen.b > seen.r + 30 and seen.g > seen.r + 25 }
+fn is_green(seen: Rgb) -> Bool { seen.g > seen.r + 10 and seen.g > seen.b + 20 }
+fn is_earth(seen: Rgb) -> Bool { 165 > seen.r > seen.g > seen.b }
+fn is_sand(seen: Rgb) -> Bool { seen.r > 170 and seen.r > seen.g > seen.b + 25 }
+
+test "the first screen shows the river, the bank, the field and the layers under it" {
+  set_time_limit(120s)
+  tab = open_valley()
+  draw(tab)
+  expect is_water(color(tab, 10.0, -3.0)) and is_green(color(tab, 10.0, 5.0))
+  expect is_earth(color(tab, 52.0, 16.0)) and not is_earth(color(tab, 52.0, 24.0))
+  expect is_green(color(tab, 95.0, -0.2))
+  expect is_earth(color(tab, 95.0, -5.0))
+  expect is_sand(color(tab, 95.0, -11.0))
+  expect is_earth(color(tab, 52.0, -9.0))
+  expect color(tab, 95.0, -42.0).r < 70
+}
+
+test "the river rises, and goes on rising after the GPU has been lost" {
+  set_time_limit(120s)
+  tab = open_valley()
+  wait(9s)
+  tab.lose_gpu()
+  wait(3s)
+  expect tab.is_visible("This page needs WebGPU.")
+  wait(6s)
+  draw(tab)
+  expect is_water(color(tab, 10.0, 5.0))
+}

@@ -1,0 +1,43 @@
+// Draws the valley, from back to front.
+import browser
+import graphics
+import shading { black, mix }
+import ../valley { Valley }
+import ./earth
+import ./sky
+import ./stage { Stage }
+import ./survey { Survey }
+import ./water
+
+// All that's only for show. It's on the GPU, and is made afresh if the browser takes that away.
+pub type Scene { seen: Survey, time: F64 = 0.0, storm: F32 = 0, night: F32 = 0 }
+
+pub fn Scene.new() -> Scene { Scene { seen: Survey() } }
+
+// Catches up with the valley, after `seconds` have passed.
+pub fn Scene.follow(edit self, world: Valley, seconds: F32) {
+  // Shaders get the time as an F32, which would grow coarse if it didn't start again each hour.
+  @time = (@time + seconds) % 3600.0
+  @seen.update(world)
+  storm = if world.phase is :flooding | :collapsing(_) { F32(world.flood.strength()) } else { 0 }
+  @storm = mix(@storm, storm, seconds)
+}
+
+pub fn Scene.draw(self, canvas: HTMLCanvasElement) {
+  frame = graphics.Frame.new(canvas)
+  camera = stage.camera_for(F32(frame.width) / F32(frame.height))
+  set = Stage {
+    camera,
+    pixel: camera.size.x / F32(frame.width),
+    time: F32(@time),
+    storm: @storm,
+    night: @night,
+  }
+
+  frame.render_to_screen(black, (edit pass) => {
+    pass.camera = camera
+    sky.draw(edit pass, set)
+    water.draw(edit pass, set, @seen)
+    earth.draw(edit pass, set, @seen)
+  })
+}
