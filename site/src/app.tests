@@ -56,3 +56,34 @@ test "the river rises, and goes on rising after the GPU has been lost" {
   draw(tab)
   expect is_water(color(tab, 10.0, 5.0))
 }
+
+// How many cells in a box pass a test at their middles. It's for small things that move.
+fn count_in(tab: BrowserTab, low: (Int, Int), high: (Int, Int), passes: fn(Rgb) -> Bool) -> Int {
+  var count = 0
+  for x in low.0..high.0 {
+    for y in low.1..high.1 {
+      if passes(color(tab, F64(x) + 0.5, F64(y) + 0.5)) { count += 1 }
+    }
+  }
+
+  count
+}
+
+fn is_grain(seen: Rgb) -> Bool { seen.r > 225 and seen.g > 200 and seen.b < 150 }
+fn is_streak(seen: Rgb) -> Bool { seen.b > 140 and seen.b > seen.r }
+
+test "seepage runs under the bank, and boils up at its toe with grains of sand" {
+  set_time_limit(300s)
+  tab = open_valley()
+  wait(24s)
+  draw(tab)
+  expect count_in(tab, (46, -30), (54, -14), is_streak) > 0
+  expect count_in(tab, (74, -11), (86, -7), is_grain) > 0
+  expect count_in(tab, (82, 2), (89, 6), is_grain) > 0
+  expect count_in(tab, (116, -11), (123, -7), is_grain) == 0
+  expect is_sand(color(tab, 87.2, 1.0))
+
+  // The molehill hasn't burst, so its crack is only partly full, and it has no heap.
+  expect is_water(color(tab, 121.5, -6.9)) and not is_water(color(tab, 121.5, -0.2))
+  expect is_green(color(tab, 121.5, 3.0)) and not is_green(color(tab, 85.5, 3.0))
+}

@@ -49,7 +49,7 @@ task play {
     if edit picture is some(shown) {
       graphics.resize_to_display(canvas)
       shown.follow(world, F32(seconds))
-      shown.draw(canvas)
+      shown.draw(canvas, world)
     }
   }
 }

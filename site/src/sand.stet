@@ -11,7 +11,8 @@ pub type Missing = Int where 0 <= it <= grains_per_cell
 // least drop in head, from one cell to the next, that pulls a grain loose.
 pub type Soil = sand(grip: F64) | clay
 
-// A grain in the water. `number` says how many were carried off before it.
+// A grain in the water. `number` says how many were carried off before it, and `came_from` is the
+// cell that lost it.
 pub data Grain { number: Int, came_from: Cell }
 
 // A cell is open if it has a `reach`, which is how far along the tunnels it was from an outlet when
@@ -128,7 +129,7 @@ pub fn Sand.drift(edit self, from: Cell, to: Cell, heads: [F64]) -> Bool {
   grain = @carried[from] else return false
   if not (are_adjacent(from, to) and @has_room(to) and heads[to] < heads[from]) { return false }
 
-  @carried[to] = Grain { number: grain.number, came_from: from }
+  @carried[to] = grain
   @carried[from] = none
   true
 }

@@ -47,5 +47,5 @@ test "an emptied cell becomes tunnel, and grains from behind it pass through" {
   expect sand.lift(behind, beside, slope(1.0))
   expect not sand.drift(beside, throat, slope(0.0))
   expect sand.drift(beside, throat, slope(0.01))
-  expect sand.carried[throat] == Grain { number: 3, came_from: beside }
+  expect sand.carried[throat] == Grain { number: 3, came_from: behind }
 }

@@ -84,13 +84,13 @@ fn underground(at: Vec2, set: Stage, seen: Survey) -> Rgb {
     .mix(rock(at), set.cover(above_rock))
 }
 
-// Sand turns from gold to gray-green as the pressure in it rises.
+// Sand turns from gold to sea green as the pressure in it rises.
 fn sand(at: Vec2, head: F32) -> Rgb {
   bed = at.y / 4.5 + billows(at * vec2(0.025, 0.06)) * 2.5
   luck = tile_random(vec2(3, bed))
   ripples = sin((at.y + at.x * (luck - 0.5) * 0.7) * 6 + noise(at * 0.4) * 4)
   grains = noise(at.rotate(vec2(3.2, 2.1))) + noise(at.rotate(vec2(1.3, 5.7)))
-  color = rgb(0.68, 0.37, 0.11).mix(rgb(0.1, 0.2, 0.2), saturate(head / 19))
+  color = rgb(0.68, 0.37, 0.11).mix(rgb(0.035, 0.15, 0.18), 1 - saturate(1 - head / 19).pow(1.4))
   color * (0.62 + luck * 0.16 + ripples * 0.035 + grains * 0.24)
     * mix(1, 0.62, smoothstep(sand_top, sand_bottom, at.y))
 }

@@ -1,29 +1,45 @@
 // Draws the valley, from back to front.
 import browser
+import gpu
 import graphics
 import shading { black, mix }
+import ../layout { Outlet }
 import ../valley { Valley }
+import ./currents { Currents }
 import ./earth
+import ./grains { Grains }
 import ./sky
+import ./springs { Spring }
 import ./stage { Stage }
 import ./survey { Survey }
 import ./water
 
 // All that's only for show. It's on the GPU, and is made afresh if the browser takes that away.
-pub type Scene { seen: Survey, time: F64 = 0.0, storm: F32 = 0, night: F32 = 0 }
+pub type Scene {
+  seen: Survey,
+  currents: Currents,
+  grains: Grains,
+  time: F64 = 0.0,
+  storm: F32 = 0,
+  night: F32 = 0,
+}
 
-pub fn Scene.new() -> Scene { Scene { seen: Survey() } }
+pub fn Scene.new() -> Scene {
+  Scene { seen: Survey(), currents: Currents(), grains: Grains() }
+}
 
 // Catches up with the valley, after `seconds` have passed.
 pub fn Scene.follow(edit self, world: Valley, seconds: F32) {
   // Shaders get the time as an F32, which would grow coarse if it didn't start again each hour.
   @time = (@time + seconds) % 3600.0
   @seen.update(world)
+  @currents.drift(@seen, seconds)
+  @grains.follow(world.ground, seconds)
   storm = if world.phase is :flooding | :collapsing(_) { F32(world.flood.strength()) } else { 0 }
   @storm = mix(@storm, storm, seconds)
 }
 
-pub fn Scene.draw(self, canvas: HTMLCanvasElement) {
+pub fn Scene.draw(self, canvas: HTMLCanvasElement, world: Valley) {
   frame = graphics.Frame.new(canvas)
   camera = stage.camera_for(F32(frame.width) / F32(frame.height))
   set = Stage {
@@ -34,10 +50,16 @@ pub fn Scene.draw(self, canvas: HTMLCanvasElement) {
     night: @night,
   }
 
+  boils =
+    gpu.Buffer.of(Outlet.all.map(outlet => Spring(world, outlet, @grains.heap_height(outlet))))
   frame.render_to_screen(black, (edit pass) => {
     pass.camera = camera
     sky.draw(edit pass, set)
     water.draw(edit pass, set, @seen)
+    springs.draw_heaps(edit pass, set, boils)
     earth.draw(edit pass, set, @seen)
+    @currents.draw(edit pass, set)
+    springs.draw_water(edit pass, set, boils)
+    @grains.draw(edit pass, set)
   })
 }

@@ -1,6 +1,6 @@
 // The camera and the light, which everything in the picture shares.
-import shading { Camera2d, Rgb, Vec2, rgb, saturate, vec2 }
-import ../layout
+import shading { Camera2d, Rgb, Vec2, rgb, saturate, sin, vec2 }
+import ../layout { Cell, Outlet }
 
 pub const width = F32(layout.columns)
 pub const sand_top = F32(-layout.clay_depth)
@@ -28,3 +28,15 @@ pub fn Stage.lit(self, color: Rgb) -> Rgb {
 
 // How much of a pixel a shape covers, given the distance to its edge, which is negative inside it.
 pub fn Stage.cover(self, distance: F32) -> F32 { saturate(0.5 - distance / @pixel) }
+
+pub fn center_of(cell: Cell) -> Vec2 {
+  vec2(F32(layout.column_of(cell)) + 0.5, sand_top - F32(layout.row_of(cell)) - 0.5)
+}
+
+pub fn middle_of(outlet: Outlet) -> F32 { F32(outlet.column) + 0.5 }
+
+// A crack winds up through the clay, and runs straight at both ends.
+pub fn crack_x(middle: F32, y: F32) -> F32 {
+  looseness = saturate(-y) * saturate(y - sand_top)
+  middle + (sin(y * 1.1 + middle) * 0.45 + sin(y * 2.9 + middle * 3) * 0.15) * looseness
+}

@@ -10,8 +10,8 @@ import ./stage { sand_top }
 pub data Profile { land: F32 = 0, level: F32 = 0, speed: F32 = 0 }
 pub Profile is vector
 
-// One cell of the ground. `clay` is 0.0 or 1.0, and blends between cells.
-pub data Patch { head: F32 = 0, clay: F32 = 0 }
+// One cell of the ground. `clay` and `hollow` are 0.0 or 1.0, and blend between cells.
+pub data Patch { head: F32 = 0, clay: F32 = 0, hollow: F32 = 0 }
 pub Patch is vector
 
 pub type Survey { profiles: Grid<Profile>, patches: Grid<Patch> }
@@ -68,5 +68,6 @@ fn patch_of(world: Valley, cell: Cell) -> Patch {
   Patch {
     head: F32(world.seepage.heads[cell]),
     clay: if world.ground.soil[cell] is :clay { 1 } else { 0 },
+    hollow: if world.ground.is_open(cell) { 1 } else { 0 },
   }
 }

@@ -1,0 +1,72 @@
+// Streaks that drift with the seepage, to show where it goes and how fast. They move on the GPU.
+import gpu
+import graphics { RenderPass }
+import shading { Quad, Vec2, mix, random, rgb, saturate, smoothstep, vec2 }
+import ./shapes { to_line }
+import ./stage { Stage, sand_bottom, sand_top }
+import ./survey { Survey }
+
+const streak_count = 3000
+const life_seconds = 3
+
+// Cells a second, for a drop in head of 1.0 from one cell to the next.
+const pace = 34
+
+data Streak { at: Vec2, velocity: Vec2 = Vec2.zero(), age: F32, seed: u32 }
+
+pub type Currents { streaks: gpu.Buffer<Streak> }
+
+pub fn Currents.new() -> Currents {
+  Currents {
+    streaks: gpu.Buffer.filled_by(
+      streak_count,
+      k => new_streak(u32.wrap(k), random(-1 - k) * life_seconds),
+    ),
+  }
+}
+
+fn new_streak(seed: u32, age: F32) -> Streak {
+  at = vec2(random(seed *% 2) * stage.width, mix(sand_top, sand_bottom, random(seed *% 2 +% 1)))
+  Streak { at, age, seed }
+}
+
+pub fn Currents.drift(edit self, seen: Survey, seconds: F32) {
+  @streaks.each((_, edit streak) => {
+    flow = downhill(seen, streak.at) * pace
+    streak.velocity = flow / (1 + flow.length() / 22)
+    streak.at += streak.velocity * seconds
+    streak.age += seconds
+
+    patch = seen.patch(streak.at)
+    if streak.age > life_seconds
+        or patch.clay > 0.05
+        or patch.hollow > 0.5
+        or streak.at.y > sand_top {
+      streak = new_streak(streak.seed +% streak_count, 0)
+    }
+  })
+}
+
+fn downhill(seen: Survey, at: Vec2) -> Vec2 {
+  (across, up) = (vec2(0.5, 0), vec2(0, 0.5))
+  vec2(
+    seen.patch(at - across).head - seen.patch(at + across).head,
+    seen.patch(at - up).head - seen.patch(at + up).head,
+  )
+}
+
+fn Streak.tail(self) -> Vec2 { @at - @velocity * 0.5 - vec2(0.01, 0) }
+
+pub fn Currents.draw(self, edit pass: RenderPass, set: Stage) {
+  pass.draw_quads(
+    @streaks,
+    :alpha,
+    streak => Quad.stroke(streak.tail(), streak.at, 0.1 + set.pixel),
+    (pixel, streak) => {
+      line = set.cover(to_line(pixel.position_2d(), streak.tail(), streak.at) - 0.1 * pixel.uv.x)
+      fade = saturate(streak.age * 2) * saturate(life_seconds - streak.age)
+      strength = smoothstep(0, 3.5, streak.velocity.length())
+      set.lit(rgb(0.45, 0.9, 1.1)).with_alpha(line * fade * strength * pixel.uv.x * 0.8)
+    },
+  )
+}

@@ -1,0 +1,78 @@
+// Each moving grain, on its way along the tunnels, up a crack and out onto a heap.
+import gpu
+import graphics { RenderPass }
+import shading { Quad, Vec2, random, rgb, saturate, smoothstep, vec2 }
+import ../layout { Outlet, outlet_count }
+import ../sand { Sand }
+import ./stage { Stage, center_of, crack_x, sand_top }
+
+const climb_seconds: F32 = 0.5
+const fall_seconds: F32 = 1.1
+
+// A grain that has left the ground, and hasn't yet landed in the picture.
+data Spout { outlet: Outlet, number: Int, age: F32 }
+
+// The valley's grains hop from cell to cell, and `swimming` has places that glide after them.
+pub type Grains { swimming: Map<Int, Vec2> = Map(), spouts: List<Spout> = [], spouted: List<Int> }
+
+pub fn Grains.new() -> Grains { Grains { spouted: List.filled(outlet_count, 0) } }
+
+pub fn Grains.follow(edit self, ground: Sand, seconds: F32) {
+  @swim(ground, seconds)
+  for edit spout in @spouts { spout.age += seconds }
+  @spouts.retain(spout => spout.age < climb_seconds + fall_seconds)
+  for outlet in Outlet.all {
+    heap = ground.heaps[Int(outlet)]
+    for number in replace(edit @spouted[Int(outlet)], heap)..heap {
+      @spouts.push(Spout { outlet, number, age: random(number) * seconds })
+    }
+  }
+}
+
+fn Grains.swim(edit self, ground: Sand, seconds: F32) {
+  before = replace(edit @swimming, Map())
+  for cell in 0..layout.cell_count {
+    grain = ground.carried[cell] else continue
+    from = before.get(grain.number) else center_of(grain.came_from)
+    @swimming[grain.number] = from.mix(center_of(cell), saturate(seconds * 16))
+  }
+}
+
+// A heap's area in the picture is in proportion to the grains that have landed on it.
+pub fn Grains.heap_height(self, outlet: Outlet) -> F32 {
+  landed = @spouted[Int(outlet)] - @spouts.count(spout => spout.outlet == outlet)
+  F32(landed).sqrt() * 0.22
+}
+
+fn Spout.place(self, heap_height: F32) -> Vec2 {
+  if @age < climb_seconds {
+    y = shading.mix(sand_top, heap_height, @age / climb_seconds)
+    return vec2(crack_x(stage.middle_of(@outlet), y), y)
+  }
+
+  flown = (@age - climb_seconds) / fall_seconds
+  throw = (random(@number * 2) - 0.5) * 7
+  leap = (1.5 + random(@number * 2 + 1) * 2) * 4 * flown * (1 - flown)
+  slope = min(throw.abs() * 0.5, heap_height) * flown
+  vec2(stage.middle_of(@outlet) + throw * flown, heap_height + leap - slope)
+}
+
+fn Grains.places(self) -> List<Vec2> {
+  heights = Outlet.all.map(outlet => @heap_height(outlet))
+  @swimming.values() + @spouts.map(spout => spout.place(heights[Int(spout.outlet)]))
+}
+
+pub fn Grains.draw(self, edit pass: RenderPass, set: Stage) {
+  pass.draw_quads(
+    gpu.Buffer.of(@places()),
+    :alpha,
+    place => Quad.square(place, 0.6),
+    (pixel, place) => {
+      // A dark rim sets a grain off from the sand that it came from.
+      distance = (pixel.position_2d() - place).length()
+      rgb(0.08, 0.03, 0)
+        .mix(rgb(1, 0.8, 0.25), set.cover(distance - 0.28))
+        .with_alpha(smoothstep(0.55, 0.25, distance))
+    },
+  )
+}
