@@ -87,3 +87,38 @@ test "seepage runs under the bank, and boils up at its toe with grains of sand" 
   expect is_water(color(tab, 121.5, -6.9)) and not is_water(color(tab, 121.5, -0.2))
   expect is_green(color(tab, 121.5, 3.0)) and not is_green(color(tab, 85.5, 3.0))
 }
+
+fn point_at(tab: BrowserTab, x: F64, y: F64) {
+  tab.point_at(css("canvas"), x * 5.0, (41.0 - y) * 5.0)
+}
+
+fn click_at(tab: BrowserTab, x: F64, y: F64) {
+  point_at(tab, x, y)
+  tab.pointer_down()
+  tab.pointer_up()
+}
+
+fn is_bag(seen: Rgb) -> Bool { seen.r > 170 and seen.r > seen.g > seen.b > 115 }
+
+test "a click moves a bag from the pile to a stack, and a shift-click takes it back" {
+  set_time_limit(300s)
+  tab = open_valley()
+  for _ in 0..3 { click_at(tab, 94.5, 1.0) }
+  click_at(tab, 52.5, 17.0)
+  click_at(tab, 10.0, 1.0)
+  tab.key_down("shift")
+  click_at(tab, 94.5, 1.0)
+  tab.key_up("shift")
+  point_at(tab, 112.5, 1.0)
+  wait(1s)
+  draw(tab)
+  expect is_bag(color(tab, 94.5, 1.2)) and is_bag(color(tab, 94.5, 2.9))
+  expect is_green(color(tab, 94.5, 4.6))
+  expect is_bag(color(tab, 52.5, 19.1))
+
+  // Three of the six bags in the pile's top course have gone.
+  expect is_bag(color(tab, 156.8, 6.5)) and not is_bag(color(tab, 158.7, 6.5))
+
+  // A pale ghost shows where the next one would go.
+  expect color(tab, 112.5, 1.3).b > color(tab, 116.0, 1.3).b + 30
+}

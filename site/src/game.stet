@@ -2,7 +2,10 @@
 import browser
 import gpu
 import graphics
+import ./layout { Slot }
+import ./orders { Order }
 import ./picture/scene { Scene }
+import ./picture/stage
 import ./surface { step_seconds }
 import ./valley { Valley }
 
@@ -11,6 +14,26 @@ const longest_frame_seconds = 0.25
 
 var screen: HTMLCanvasElement? = none
 pub var has_gpu: Bool? = none
+
+// The slot under the pointer.
+var aim: Slot? = none
+
+// The valley belongs to the task that plays it, so the player's orders wait here for its next
+// frame.
+var waiting: List<Order> = []
+
+pub fn give(order: Order) { @waiting.push(order) }
+
+fn point(event: PointerEvent) {
+  camera = stage.camera_for(F32(event.width / event.height))
+  @aim = orders.slot_at(camera.top_left.x + camera.size.x * F32(event.x / event.width))
+}
+
+fn press(event: PointerEvent) {
+  point(event)
+  slot = @aim else return
+  give(if event.shift or event.button == 2 { :take_back(slot) } else { :lay(slot) })
+}
 
 // A browser may take its GPU away, as after a long sleep, and then have none for a while.
 task find_gpu {
@@ -39,6 +62,7 @@ task play {
       continue
     }
 
+    for order in replace(edit @waiting, []) { order.carry_out(edit world.bags) }
     unspent += seconds
     while unspent >= step_seconds {
       world.step()
@@ -49,7 +73,7 @@ task play {
     if edit picture is some(shown) {
       graphics.resize_to_display(canvas)
       shown.follow(world, F32(seconds))
-      shown.draw(canvas, world)
+      shown.draw(canvas, world, @aim)
     }
   }
 }
@@ -59,5 +83,9 @@ pub view Screen() {
     role="img"
     aria-label="A cross-section of a river, an earthen bank and a farm, with sand buried beneath them."
     on.mount={@screen = element}
+    on.pointerdown={press(event)}
+    on.pointermove={point(event)}
+    on.pointerleave={@aim = none}
+    on.contextmenu={event.prevent_default()}
   ></canvas>
 }

@@ -3,11 +3,12 @@ import browser
 import gpu
 import graphics
 import shading { black, mix }
-import ../layout { Outlet }
+import ../layout { Outlet, Slot }
 import ../valley { Valley }
 import ./currents { Currents }
 import ./earth
 import ./grains { Grains }
+import ./sacks { Sacks }
 import ./sky
 import ./springs { Spring }
 import ./stage { Stage }
@@ -19,13 +20,14 @@ pub type Scene {
   seen: Survey,
   currents: Currents,
   grains: Grains,
+  bags: Sacks,
   time: F64 = 0.0,
   storm: F32 = 0,
   night: F32 = 0,
 }
 
 pub fn Scene.new() -> Scene {
-  Scene { seen: Survey(), currents: Currents(), grains: Grains() }
+  Scene { seen: Survey(), currents: Currents(), grains: Grains(), bags: Sacks() }
 }
 
 // Catches up with the valley, after `seconds` have passed.
@@ -35,11 +37,12 @@ pub fn Scene.follow(edit self, world: Valley, seconds: F32) {
   @seen.update(world)
   @currents.drift(@seen, seconds)
   @grains.follow(world.ground, seconds)
+  @bags.follow(world.bags, seconds)
   storm = if world.phase is :flooding | :collapsing(_) { F32(world.flood.strength()) } else { 0 }
   @storm = mix(@storm, storm, seconds)
 }
 
-pub fn Scene.draw(self, canvas: HTMLCanvasElement, world: Valley) {
+pub fn Scene.draw(self, canvas: HTMLCanvasElement, world: Valley, aim: Slot?) {
   frame = graphics.Frame.new(canvas)
   camera = stage.camera_for(F32(frame.width) / F32(frame.height))
   set = Stage {
@@ -55,11 +58,13 @@ pub fn Scene.draw(self, canvas: HTMLCanvasElement, world: Valley) {
   frame.render_to_screen(black, (edit pass) => {
     pass.camera = camera
     sky.draw(edit pass, set)
+    sacks.draw(edit pass, set, sacks.far_sacks(world))
     water.draw(edit pass, set, @seen)
     springs.draw_heaps(edit pass, set, boils)
     earth.draw(edit pass, set, @seen)
     @currents.draw(edit pass, set)
     springs.draw_water(edit pass, set, boils)
+    sacks.draw(edit pass, set, @bags.near_sacks(world, aim))
     @grains.draw(edit pass, set)
   })
 }
