@@ -122,3 +122,19 @@ test "a click moves a bag from the pile to a stack, and a shift-click takes it b
   // A pale ghost shows where the next one would go.
   expect color(tab, 112.5, 1.3).b > color(tab, 116.0, 1.3).b + 30
 }
+
+fn is_lit(seen: Rgb) -> Bool { seen.r > 240 and seen.g > 150 }
+
+test "left alone, the bank falls, the farm floods, and the tunnel that did it is lit up" {
+  set_time_limit(600s)
+  tab = open_valley()
+  wait(50s)
+  draw(tab)
+  expect count_in(tab, (60, -20), (64, -7), seen => is_lit(seen) and not is_grain(seen)) == 0
+
+  wait(40s)
+  draw(tab)
+  for x in [30, 45, 62, 80] { expect 0 < count_in(tab, (x, -37), (x + 2, -7), is_lit) < 20 }
+  expect color(tab, 160.0, -20.0).r < 70 and color(tab, 100.0, 38.0).r < 50
+  expect color(tab, 52.0, 16.0).b > color(tab, 52.0, 16.0).r
+}

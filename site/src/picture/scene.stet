@@ -13,7 +13,11 @@ import ./sky
 import ./springs { Spring }
 import ./stage { Stage }
 import ./survey { Survey }
+import ./tunnels
 import ./water
+
+// How fast the light travels along the tunnels, in cells a second.
+const light_speed = 14
 
 // All that's only for show. It's on the GPU, and is made afresh if the browser takes that away.
 pub type Scene {
@@ -24,6 +28,7 @@ pub type Scene {
   time: F64 = 0.0,
   storm: F32 = 0,
   night: F32 = 0,
+  lit_reach: F32 = 0,
 }
 
 pub fn Scene.new() -> Scene {
@@ -40,6 +45,8 @@ pub fn Scene.follow(edit self, world: Valley, seconds: F32) {
   @bags.follow(world.bags, seconds)
   storm = if world.phase is :flooding | :collapsing(_) { F32(world.flood.strength()) } else { 0 }
   @storm = mix(@storm, storm, seconds)
+  @night = mix(@night, if world.phase is :held | :lost(_) { 1 } else { 0 }, seconds * 1.5)
+  if world.phase is not :flooding { @lit_reach += light_speed * seconds }
 }
 
 pub fn Scene.draw(self, canvas: HTMLCanvasElement, world: Valley, aim: Slot?) {
@@ -60,11 +67,12 @@ pub fn Scene.draw(self, canvas: HTMLCanvasElement, world: Valley, aim: Slot?) {
     sky.draw(edit pass, set)
     sacks.draw(edit pass, set, sacks.far_sacks(world))
     water.draw(edit pass, set, @seen)
-    springs.draw_heaps(edit pass, set, boils)
     earth.draw(edit pass, set, @seen)
+    springs.draw_heaps(edit pass, set, boils)
     @currents.draw(edit pass, set)
     springs.draw_water(edit pass, set, boils)
     sacks.draw(edit pass, set, @bags.near_sacks(world, aim))
+    if @lit_reach > 0 { tunnels.draw(edit pass, set, world.ground, @lit_reach) }
     @grains.draw(edit pass, set)
   })
 }

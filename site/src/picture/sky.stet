@@ -25,7 +25,7 @@ fn air(at: Vec2, set: Stage) -> Rgb {
   zenith = rgb(0.1, 0.25, 0.45)
     .mix(rgb(0.025, 0.07, 0.125), set.storm)
     .mix(rgb(0.002, 0.005, 0.02), set.night)
-  from_sun = (at - sun_at).length()
+  from_sun = (at - sun_at + vec2(0, set.night * 22)).length()
   glare = exp(-from_sun / 13) * 0.7 + smoothstep(3.6, 2.8, from_sun) * (1 - set.storm)
   sunlight = rgb(1, 0.7, 0.36) * (glare * (1 - set.storm * 0.5) * (1 - set.night))
   height = 1 - exp(min(16 - at.y, 0) / 14)

@@ -61,7 +61,10 @@ fn Spring.heap_at(self, at: Vec2, set: Stage) -> Rgba {
   under = @heap * saturate(1 - from_rim / (@heap * 2.4 + 0.1)).pow(1.4) - at.y - 0.1
   texture = 0.7 + sin(under * 9) * 0.06 + noise(at * 5) * 0.3 + smoothstep(0.5, 0, under) * 0.25
   color = rgb(1, 0.62, 0.2).mix(rgb(0.62, 0.47, 0.2), smoothstep(0.2, -0.2, at.y - @pool))
-  set.lit(color * texture).with_alpha(set.cover(-under))
+  set.lit(color * texture).with_alpha(
+    set.cover(max(-under, -0.3 - at.y)) * saturate(@heap)
+      * smoothstep(0.5, -0.5, from_rim - @heap * 2.4)
+  )
 }
 
 // A crack glows and throbs as its seal is about to give way.
