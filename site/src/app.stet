@@ -1,9 +1,17 @@
-// The page: a canvas that fills the window.
+// The page: a picture that fills the window, with a few panels over it.
+import widgets/tooltips
 import ./game
+import ./panels
 
 view Page() {
-  <main>
+  <main class="dark">
     <game.Screen/>
-    if game.has_gpu == false { <p>"This page needs WebGPU."</p> }
+    if game.has_gpu == false {
+      <p class="alert">"This page needs WebGPU."</p>
+    } else if game.latest is some(now) {
+      <panels.Heading now={now}/>
+      <panels.Posts now={now}/>
+    }
+    <tooltips.Tooltips/>
   </main>
 }

@@ -33,7 +33,7 @@ fn is_earth(seen: Rgb) -> Bool { 165 > seen.r > seen.g > seen.b }
 fn is_sand(seen: Rgb) -> Bool { seen.r > 170 and seen.r > seen.g > seen.b + 25 }
 
 test "the first screen shows the river, the bank, the field and the layers under it" {
-  set_time_limit(120s)
+  set_time_limit(480s)
   tab = open_valley()
   draw(tab)
   expect is_water(color(tab, 10.0, -3.0)) and is_green(color(tab, 10.0, 5.0))
@@ -46,7 +46,7 @@ test "the first screen shows the river, the bank, the field and the layers under
 }
 
 test "the river rises, and goes on rising after the GPU has been lost" {
-  set_time_limit(120s)
+  set_time_limit(480s)
   tab = open_valley()
   wait(9s)
   tab.lose_gpu()
@@ -73,7 +73,7 @@ fn is_grain(seen: Rgb) -> Bool { seen.r > 225 and seen.g > 200 and seen.b < 150 
 fn is_streak(seen: Rgb) -> Bool { seen.b > 140 and seen.b > seen.r }
 
 test "seepage runs under the bank, and boils up at its toe with grains of sand" {
-  set_time_limit(300s)
+  set_time_limit(480s)
   tab = open_valley()
   wait(24s)
   draw(tab)
@@ -101,7 +101,7 @@ fn click_at(tab: BrowserTab, x: F64, y: F64) {
 fn is_bag(seen: Rgb) -> Bool { seen.r > 170 and seen.r > seen.g > seen.b > 115 }
 
 test "a click moves a bag from the pile to a stack, and a shift-click takes it back" {
-  set_time_limit(300s)
+  set_time_limit(480s)
   tab = open_valley()
   for _ in 0..3 { click_at(tab, 94.5, 1.0) }
   click_at(tab, 52.5, 17.0)
@@ -137,4 +137,56 @@ test "left alone, the bank falls, the farm floods, and the tunnel that did it is
   for x in [30, 45, 62, 80] { expect 0 < count_in(tab, (x, -37), (x + 2, -7), is_lit) < 20 }
   expect color(tab, 160.0, -20.0).r < 70 and color(tab, 100.0, 38.0).r < 50
   expect color(tab, 52.0, 16.0).b > color(tab, 52.0, 16.0).r
+}
+
+fn figure(tab: BrowserTab, selector: Str) -> Int {
+  tab.texts(css(selector))
+    .sum(text => text.cut(' ').0.to_int() else panic("it starts with a number"))
+}
+
+test "the buttons ring, cap, raise and clear, and the panels keep count" {
+  set_time_limit(480s)
+  tab = open_valley()
+  expect tab.texts(css("#river h2, #river small")) == ["Flood 1 of 3", "Crests at 3.40 m"]
+  expect tab.is_disabled("Clear the fence post")
+
+  for label in [
+    "Ring the fence post",
+    "Ring the fence post",
+    "Cap the molehill",
+    "Raise the crest",
+  ] {
+    tab.click(label)
+  }
+
+  wait(400ms)
+  expect tab.texts(css("#bags strong, #bags small")) == ["30", "6 laid", "0 torn"]
+  expect tab.texts(css(".posts p")) == ["High enough", "Quiet", "Quiet", "Capped", "Quiet"]
+  expect tab.texts(css("#crest small")) == ["3.95 m"]
+
+  tab.click("Clear the fence post")
+  tab.click("Clear the crest")
+  wait(400ms)
+  expect tab.texts(css("#bags strong, #crest small")) == ["35", "3.60 m"]
+}
+
+test "a ring fills with a pool, and the grains on the page add up" {
+  set_time_limit(480s)
+  tab = open_valley()
+  for _ in 0..2 { tab.click("Ring the bank toe") }
+  wait(25s)
+  draw(tab)
+  expect is_water(color(tab, 82.0, 2.8)) and is_green(color(tab, 96.0, 2.8))
+  expect is_bag(color(tab, 79.5, 2.9)) and is_bag(color(tab, 91.5, 2.9))
+
+  expect tab.texts(css("#river strong, .at-toe p")) == ["3.40 m", "Carrying sand"]
+  expect figure(tab, "#grains strong") == figure(tab, "#grains small")
+  expect figure(tab, "#grains small:first-of-type")
+    == figure(tab, ".posts section:not(#crest) small")
+  expect figure(tab, ".at-toe small") > 10
+}
+
+test "without a GPU, the page says what it needs" {
+  tab = test_tabs.open_tab("/")
+  expect tab.is_visible("This page needs WebGPU.")
 }

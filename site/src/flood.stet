@@ -16,6 +16,10 @@ pub type Trend = rising | cresting | falling
 
 pub fn Flood.crest(self) -> F64 { crests[@number - 1] }
 
+pub fn Flood.highest_to_come(self) -> F64 {
+  if @trend() is :falling { @level() } else { @crest() }
+}
+
 pub fn Flood.is_over(self) -> Bool { @seconds >= flood_seconds }
 
 pub fn Flood.trend(self) -> Trend {

@@ -6,6 +6,7 @@ import ./layout { Slot }
 import ./orders { Order }
 import ./picture/scene { Scene }
 import ./picture/stage
+import ./report { Report }
 import ./surface { step_seconds }
 import ./valley { Valley }
 
@@ -14,6 +15,7 @@ const longest_frame_seconds = 0.25
 
 var screen: HTMLCanvasElement? = none
 pub var has_gpu: Bool? = none
+pub var latest: Report? = none
 
 // The slot under the pointer.
 var aim: Slot? = none
@@ -69,6 +71,7 @@ task play {
       unspent -= step_seconds
     }
 
+    @latest = Report(world)
     if picture is none { picture = Scene() }
     if edit picture is some(shown) {
       graphics.resize_to_display(canvas)

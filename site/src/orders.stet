@@ -1,13 +1,42 @@
 // What the player can do with the bags.
 import ./bags { Bags }
-import ./layout { Slot, slot_width }
+import ./layout { Outlet, Slot, slot_width }
 
-pub type Order = lay(Slot) | take_back(Slot)
+const first_crest_slot = layout.crest_start / slot_width
+const last_crest_slot = layout.crest_end / slot_width - 1
+
+pub type Order =
+  | lay(Slot)
+  | take_back(Slot)
+  | ring(Outlet)
+  | clear(Outlet)
+  | raise_crest
+  | clear_crest
 
 pub fn Order.carry_out(self, edit stock: Bags) {
   match self {
     :lay(slot) => stock.lay(slot)
     :take_back(slot) => stock.take_back(slot)
+    :ring(outlet) => stock.raise_ring(outlet)
+    :raise_crest => stock.lay(first_crest_slot + 1)
+    :clear_crest => clear_slots(edit stock, first_crest_slot, last_crest_slot)
+    :clear(outlet) => {
+      // This takes in the gap before the next ring, so that any bag can be cleared by some button.
+      [left, right] = bags.ring_walls(outlet)
+      clear_slots(edit stock, left, right + 1)
+    }
+  }
+}
+
+pub fn Order.would_change(self, stock: Bags) -> Bool {
+  var tried = copy stock
+  @carry_out(edit tried)
+  tried != stock
+}
+
+fn clear_slots(edit stock: Bags, first: Slot, last: Slot) {
+  for slot in first..=last {
+    while stock.stacks[slot] > 0 { stock.take_back(slot) }
   }
 }
 
@@ -19,3 +48,11 @@ pub fn slot_at(x: F32) -> Slot? {
 
 expect slot_at(78) == 26 and slot_at(80.9) == 26 and slot_at(81) == 27
 expect slot_at(each(-1.0, 10.0, 70.0, 170.0, 999.0)) is none
+
+test "the Clear buttons between them reach every bag" (slots: List<Slot>) {
+  var stock = Bags()
+  for slot in slots { stock.lay(slot) }
+  Order.clear_crest.carry_out(edit stock)
+  for outlet in Outlet.all { Order.clear(outlet).carry_out(edit stock) }
+  expect stock.pile == 36
+}

@@ -1,0 +1,103 @@
+// The words, figures and buttons that lie over the picture.
+import icons { Icon }
+import ./flood { flood_count }
+import ./game
+import ./orders { Order }
+import ./report { BoilReport, Report }
+
+pub view Heading(now: Report) {
+  <header>
+    <div class="story">
+      <h1>"Sandbags and Sand Boils"</h1>
+      <p role="status">{now.news}</p>
+      if now.phase is :flooding {
+        <small>"Click the field or the crest to lay a bag. Right-click takes one back."</small>
+      }
+    </div>
+    <Figures now={now}/>
+  </header>
+}
+
+view Figures(now: Report) {
+  <div class="figures">
+    <section id="river">
+      <h2>"Flood {now.number} of {flood_count}"</h2>
+      <strong>{now.river}</strong>
+      <small>"Crests at {now.forecast}"</small>
+      <progress
+        aria-label="How much of the flood has passed"
+        max="100"
+        value={now.percent_passed}
+      ></progress>
+    </section>
+    <section id="grains">
+      <h2>"Grains missing"</h2>
+      <strong>"{now.missing}"</strong>
+      <small>"{now.heaped} at the outlets"</small>
+      <small>"{now.in_water} in the water"</small>
+    </section>
+    <section id="bags">
+      <h2>"Bags left"</h2>
+      <strong>"{now.stock.pile}"</strong>
+      <small>"{now.stock.stacks.sum()} laid"</small>
+      <small>"{now.stock.torn} torn"</small>
+    </section>
+  </div>
+}
+
+// In a wide window, each card sits right under the place that it's about.
+pub view Posts(now: Report) {
+  <div class="posts">
+    <section id="crest" class.urgent={now.is_bank_too_low}>
+      <h2>"Crest"</h2>
+      <p>
+        if now.is_bank_too_low { "Too low" } else { "High enough" }
+      </p>
+      <small>{now.bank_top}</small>
+      <footer>
+        <OrderButton now={now} order={:raise_crest} label="Raise the crest">"Raise"</OrderButton>
+        <OrderButton now={now} order={:clear_crest} label="Clear the crest">
+          <Icon name={icons.undo_2}/>
+        </OrderButton>
+      </footer>
+    </section>
+    for boil in now.boils { <BoilPost now={now} boil={boil}/> }
+  </div>
+}
+
+view BoilPost(now: Report, boil: BoilReport) {
+  name = boil.outlet.label.lower_ascii()
+
+  <section class="at-{boil.outlet.name}" class.urgent={boil.condition is :straining | :muddy}>
+    <h2>{boil.outlet.label}</h2>
+    <p>{boil.condition.label}</p>
+    <small>{boil.grains.with_noun("grain", "grains")}</small>
+    <footer>
+      <OrderButton now={now} order={:ring(boil.outlet)} label="Ring the {name}">"Ring"</OrderButton>
+      <OrderButton now={now} order={:lay(boil.outlet.slot())} label="Cap the {name}">
+        "Cap"
+      </OrderButton>
+      <OrderButton now={now} order={:clear(boil.outlet)} label="Clear the {name}">
+        <Icon name={icons.undo_2}/>
+      </OrderButton>
+    </footer>
+  </section>
+}
+
+table tip_for(order: Order) -> Str {
+  :ring(_)     => "Add a course of bags round it. The pool inside pushes back on the flow."
+  :lay(_)      => "Lay a bag right on top. That stops it, but the pressure goes elsewhere."
+  :raise_crest => "Lay a bag on top of the bank."
+  else         => "Take these bags back."
+}
+
+view OrderButton(now: Report, order: Order, label: Str, children: view()) {
+  <button
+    aria-label={label}
+    data-tip={tip_for(order)}
+    disabled={now.phase is not :flooding or not order.would_change(now.stock)}
+    on.click={game.give(order)}
+  >
+    children()
+  </button>
+}

@@ -1,0 +1,130 @@
+// What the page says about the valley, in words and figures.
+import ./bags
+import ./flood { FloodNumber, flood_count }
+import ./layout { Outlet }
+import ./valley { Phase, Valley }
+
+const meters_per_cell = 0.2
+
+// A boil that brings up fewer grains than this each second looks clear.
+const muddy_rate = 0.8
+
+pub table Condition | label: Str {
+  quiet             | "Quiet"
+  straining         | "About to burst"
+  muddy             | "Carrying sand"
+  clear             | "Running clear"
+  capped            | "Capped"
+}
+
+pub data BoilReport { key outlet: Outlet, condition: Condition, grains: Int }
+
+pub data Report {
+  number: FloodNumber,
+  phase: Phase,
+  percent_passed: Int,
+  river: Text,
+  forecast: Text,
+  bank_top: Text,
+  is_bank_too_low: Bool,
+  stock: bags.Bags,
+  missing: Int,
+  in_water: Int,
+  heaped: Int,
+  boils: List<BoilReport>,
+  news: Text,
+}
+
+pub fn Report.new(world: Valley) -> Report {
+  claim result.missing == result.in_water + result.heaped
+
+  Report {
+    number: world.flood.number,
+    phase: world.phase,
+    percent_passed: (world.flood.seconds / flood.flood_seconds * 100.0).to_int_clamped(0, 100),
+    river: in_meters(world.river_level),
+    forecast: in_meters(world.flood.crest()),
+    bank_top: in_meters(bank_top(world)),
+    is_bank_too_low: is_bank_too_low(world),
+    stock: world.bags,
+    missing: world.ground.missing.sum(),
+    in_water: world.ground.grains_in_water(),
+    heaped: world.ground.heaps.sum(),
+    boils: Outlet.all.map(outlet => boil_report(world, outlet)),
+    news: news(world),
+  }
+}
+
+fn in_meters(cells: F64) -> Text { "{(cells * meters_per_cell).to_fixed(2)} m" }
+
+fn bank_top(world: Valley) -> F64 {
+  var top = 0.0
+  for column in layout.crest_start..layout.crest_end {
+    top = max(top, world.surface.bed(column, world.bags))
+  }
+
+  top
+}
+
+fn is_bank_too_low(world: Valley) -> Bool {
+  world.phase is :flooding and bank_top(world) < world.flood.highest_to_come()
+}
+
+fn boil_report(world: Valley, outlet: Outlet) -> BoilReport {
+  BoilReport {
+    outlet,
+    condition: condition_of(world, outlet),
+    grains: world.ground.heaps[Int(outlet)],
+  }
+}
+
+fn condition_of(world: Valley, outlet: Outlet) -> Condition {
+  boil = world.boils[Int(outlet)]
+  if boil.strain > 0.0 { return :straining }
+  if world.bags.cap(outlet) > 0 { return :capped }
+  if world.seepage.outflow(outlet) < 0.05 { return :quiet }
+  if boil.grain_rate > muddy_rate { :muddy } else { :clear }
+}
+
+fn news(world: Valley) -> Text {
+  match world.phase {
+    :flooding => advice(world)
+    :collapsing(:undermined) => "A tunnel has reached the river. The bank is going!"
+    :collapsing(:overtopped) => "The river has cut through the crest. The bank is going!"
+    :lost(:undermined) => "The farm is flooded. This is the tunnel that brought the bank down."
+    :lost(:overtopped) => "The farm is flooded. The river came over the top of the bank."
+    :held if world.flood.number == flood_count =>
+      "You held the winter's last flood. {close_call(world)}"
+    :held => "The bank held. {close_call(world)}"
+  }
+}
+
+fn advice(world: Valley) -> Text {
+  conditions = Outlet.all.map(outlet => condition_of(world, outlet))
+  if world.spill() > 0.05 { return "The river is coming over the top. Raise the crest!" }
+  if is_bank_too_low(world) {
+    return "This flood will be higher than the bank. Raise the crest."
+  }
+
+  if conditions.has(:straining) {
+    return "The pressure is forcing its way up through the clay."
+  }
+
+  if conditions.has(:muddy) {
+    return "That sand comes from a growing tunnel. Ring the boil to slow it."
+  }
+
+  if conditions.has(:clear) {
+    return "Clear water does little harm. Keep watching for sand."
+  }
+
+  if world.flood.trend() is :falling { return "The river is going down." }
+  "The river is seeping under the bank. Watch the field for boils."
+}
+
+fn close_call(world: Valley) -> Text {
+  tip = world.ground.reach.find_where(steps => steps is not none) else return "No tunnel formed."
+  gap = layout.column_of(tip) - layout.riverbed_columns
+  if gap <= 0 { return "A tunnel was already under the river." }
+  "The nearest tunnel stopped {in_meters(F64(gap))} short of the river."
+}
