@@ -137,6 +137,13 @@ test "left alone, the bank falls, the farm floods, and the tunnel that did it is
   for x in [30, 45, 62, 80] { expect 0 < count_in(tab, (x, -37), (x + 2, -7), is_lit) < 20 }
   expect color(tab, 160.0, -20.0).r < 70 and color(tab, 100.0, 38.0).r < 50
   expect color(tab, 52.0, 16.0).b > color(tab, 52.0, 16.0).r
+  expect is_water(color(tab, 149.0, 6.0))
+  expect tab.is_visible("The farm is flooded. This is the tunnel that brought the bank down.")
+  expect tab.is_visible("Try again") and tab.is_disabled("Ring the bank toe")
+
+  tab.click("Hurry")
+  wait(6s)
+  expect tab.texts(css("#river h2, #grains strong")) == ["Flood 1 of 3", "0"]
 }
 
 fn figure(tab: BrowserTab, selector: Str) -> Int {
@@ -189,4 +196,33 @@ test "a ring fills with a pool, and the grains on the page add up" {
 test "without a GPU, the page says what it needs" {
   tab = test_tabs.open_tab("/")
   expect tab.is_visible("This page needs WebGPU.")
+}
+
+test "rings hold the first flood, and the next one is higher than the bank" {
+  set_time_limit(600s)
+  tab = open_valley()
+  for (name, courses) in [("bank toe", 6), ("fence post", 5), ("molehill", 4), ("old stump", 2)] {
+    for _ in 0..courses { tab.click("Ring the {name}") }
+  }
+
+  tab.click("Hurry")
+  wait(21s)
+  expect tab.has_text(css(".story p"), "The bank held. The nearest tunnel stopped")
+  tab.click("Next flood")
+  wait(400ms)
+  expect tab.texts(css("#river h2, #bags strong, #crest p")) == ["Flood 2 of 3", "36", "Too low"]
+}
+
+test "a pause holds the river still, but bags can be laid" {
+  set_time_limit(480s)
+  tab = open_valley()
+  tab.click("Pause")
+  before = tab.texts(css("#river strong"))
+  tab.click("Ring the molehill")
+  wait(3s)
+  expect tab.texts(css("#river strong")) == before and figure(tab, "#bags strong") == 34
+
+  tab.click("Play")
+  wait(3s)
+  expect tab.texts(css("#river strong")) != before
 }

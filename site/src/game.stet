@@ -1,4 +1,5 @@
-// The page's state. It steps the valley 60 times a second, and draws it on each frame.
+// The page's state. On each frame, it passes on the player's orders, moves the valley on and draws
+// it.
 import browser
 import gpu
 import graphics
@@ -7,15 +8,22 @@ import ./orders { Order }
 import ./picture/scene { Scene }
 import ./picture/stage
 import ./report { Report }
-import ./surface { step_seconds }
-import ./valley { Valley }
+import ./season { Season }
 
 // A hidden tab gets no frames, so a longer gap than this isn't made up.
 const longest_frame_seconds = 0.25
 
+pub table Pace | label: Str | speed: F64 {
+  paused       | "Pause"    | 0.0
+  normal       | "Play"     | 1.0
+  hurried      | "Hurry"    | 4.0
+}
+
 var screen: HTMLCanvasElement? = none
 pub var has_gpu: Bool? = none
 pub var latest: Report? = none
+pub var pace = Pace.normal
+var wants_next_flood = false
 
 // The slot under the pointer.
 var aim: Slot? = none
@@ -25,6 +33,10 @@ var aim: Slot? = none
 var waiting: List<Order> = []
 
 pub fn give(order: Order) { @waiting.push(order) }
+
+pub fn set_pace(chosen: Pace) { @pace = chosen }
+
+pub fn ask_for_next_flood() { @wants_next_flood = true }
 
 fn point(event: PointerEvent) {
   camera = stage.camera_for(F32(event.width / event.height))
@@ -54,31 +66,33 @@ task find_gpu {
 task play {
   run while @screen is some(canvas)
 
-  var world = Valley(1, 1), picture: Scene? = none
-  var last_frame = await Window.next_frame(), unspent = step_seconds / 4.0
+  var winter = Season(), picture: Scene? = none
+  var last_frame = await Window.next_frame()
   loop {
     now = await Window.next_frame()
     seconds = min((now - replace(edit last_frame, now)) / 1000.0, longest_frame_seconds)
-    if @has_gpu != true {
-      picture = none
-      continue
-    }
-
-    for order in replace(edit @waiting, []) { order.carry_out(edit world.bags) }
-    unspent += seconds
-    while unspent >= step_seconds {
-      world.step()
-      unspent -= step_seconds
-    }
-
-    @latest = Report(world)
-    if picture is none { picture = Scene() }
+    if @has_gpu != true { picture = none } else if picture is none { picture = Scene() }
     if edit picture is some(shown) {
+      advance(edit winter, edit shown, seconds)
       graphics.resize_to_display(canvas)
-      shown.follow(world, F32(seconds))
-      shown.draw(canvas, world, @aim)
+      shown.draw(canvas, winter.world, if winter.world.phase is :flooding { @aim } else { none })
     }
   }
+}
+
+fn advance(edit winter: Season, edit picture: Scene, real_seconds: F64) {
+  if replace(edit @wants_next_flood, false) or winter.is_dawn() {
+    winter.move_on(u16(Random.below(65_536)))
+    picture = picture.next_morning()
+    @pace = :normal
+  }
+
+  for order in replace(edit @waiting, []) { winter.obey(order) }
+  seconds = real_seconds * @pace.speed
+  winter.advance(seconds)
+  picture.follow(winter.world, F32(seconds))
+  picture.toss_bags(winter.world, F32(real_seconds))
+  @latest = Report(winter.world)
 }
 
 pub view Screen() {

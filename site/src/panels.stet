@@ -1,7 +1,7 @@
 // The words, figures and buttons that lie over the picture.
 import icons { Icon }
 import ./flood { flood_count }
-import ./game
+import ./game { Pace }
 import ./orders { Order }
 import ./report { BoilReport, Report }
 
@@ -13,9 +13,32 @@ pub view Heading(now: Report) {
       if now.phase is :flooding {
         <small>"Click the field or the crest to lay a bag. Right-click takes one back."</small>
       }
+      <Controls now={now}/>
     </div>
     <Figures now={now}/>
   </header>
+}
+
+view Controls(now: Report) {
+  <div class="row">
+    <div class="segmented" role="group" aria-label="Pace">
+      for pace in Pace.all {
+        <button class="small" aria-pressed={game.pace == pace} on.click={game.set_pace(pace)}>
+          {pace.label}
+        </button>
+      }
+    </div>
+    if now.phase.is_night() {
+      <button class="primary small" on.click={game.ask_for_next_flood()}>
+        {onward_label(now)}
+      </button>
+    }
+  </div>
+}
+
+fn onward_label(now: Report) -> Str {
+  if now.phase is not :held { return "Try again" }
+  if now.number == flood_count { "Start a new winter" } else { "Next flood" }
 }
 
 view Figures(now: Report) {

@@ -31,8 +31,9 @@ const collapse_seconds = 14.0
 
 pub type Failure = undermined | overtopped
 
-// The tunnels are lit up in the last two phases.
 pub type Phase = flooding | collapsing(Failure) | held | lost(Failure)
+
+pub fn Phase.is_night(self) -> Bool { self is :held | :lost(_) }
 
 // Bags keeps its own rules, so the page can move them directly.
 pub type Valley {

@@ -35,6 +35,14 @@ pub fn Scene.new() -> Scene {
   Scene { seen: Survey(), currents: Currents(), grains: Grains(), bags: Sacks() }
 }
 
+// A scene for the next valley, whose sky goes on from this one's.
+pub fn Scene.next_morning(self) -> Scene { Scene { ..Scene(), time: @time, night: @night } }
+
+// Bags fly in real time, so that they can be laid while the flood is paused.
+pub fn Scene.toss_bags(edit self, world: Valley, real_seconds: F32) {
+  @bags.follow(world.bags, real_seconds)
+}
+
 // Catches up with the valley, after `seconds` have passed.
 pub fn Scene.follow(edit self, world: Valley, seconds: F32) {
   // Shaders get the time as an F32, which would grow coarse if it didn't start again each hour.
@@ -42,10 +50,9 @@ pub fn Scene.follow(edit self, world: Valley, seconds: F32) {
   @seen.update(world)
   @currents.drift(@seen, seconds)
   @grains.follow(world.ground, seconds)
-  @bags.follow(world.bags, seconds)
   storm = if world.phase is :flooding | :collapsing(_) { F32(world.flood.strength()) } else { 0 }
-  @storm = mix(@storm, storm, seconds)
-  @night = mix(@night, if world.phase is :held | :lost(_) { 1 } else { 0 }, seconds * 1.5)
+  @storm = mix(@storm, storm, min(seconds, 1))
+  @night = mix(@night, if world.phase.is_night() { 1 } else { 0 }, min(seconds * 1.5, 1))
   if world.phase is not :flooding { @lit_reach += light_speed * seconds }
 }
 
