@@ -30,6 +30,7 @@ fn color(tab: BrowserTab, x: F64, y: F64) -> Rgb {
 fn is_water(seen: Rgb) -> Bool { seen.b > seen.r + 30 and seen.g > seen.r + 25 }
 fn is_green(seen: Rgb) -> Bool { seen.g > seen.r + 10 and seen.g > seen.b + 20 }
 fn is_earth(seen: Rgb) -> Bool { 165 > seen.r > seen.g > seen.b }
+fn is_red(seen: Rgb) -> Bool { seen.r > seen.g + 60 }
 fn is_sand(seen: Rgb) -> Bool { seen.r > 170 and seen.r > seen.g > seen.b + 25 }
 
 test "the first screen shows the river, the bank, the field and the layers under it" {
@@ -42,7 +43,12 @@ test "the first screen shows the river, the bank, the field and the layers under
   expect is_earth(color(tab, 95.0, -5.0))
   expect is_sand(color(tab, 95.0, -11.0))
   expect is_earth(color(tab, 52.0, -9.0))
-  expect color(tab, 95.0, -42.0).r < 70
+  expect color(tab, 5.0, -42.0).r < 70
+
+  // These are the roof, the boat, the gauge's arrow at the forecast, the farmer and the stump.
+  expect is_red(color(tab, 170.0, 10.0)) and is_red(color(tab, 18.0, 1.6))
+  expect is_red(color(tab, 29.0, 17.0))
+  expect color(tab, 149.2, 2.5).r > 200 and is_earth(color(tab, 141.5, 1.5))
 }
 
 test "the river rises, and goes on rising after the GPU has been lost" {
@@ -55,6 +61,7 @@ test "the river rises, and goes on rising after the GPU has been lost" {
   wait(6s)
   draw(tab)
   expect is_water(color(tab, 10.0, 5.0))
+  expect count_in(tab, (16, 6), (20, 18), is_red) > 0
 }
 
 // How many cells in a box pass a test at their middles. It's for small things that move.

@@ -8,6 +8,7 @@ import ../valley { Valley }
 import ./currents { Currents }
 import ./earth
 import ./grains { Grains }
+import ./props
 import ./sacks { Sacks }
 import ./sky
 import ./springs { Spring }
@@ -72,6 +73,8 @@ pub fn Scene.draw(self, canvas: HTMLCanvasElement, world: Valley, aim: Slot?) {
   frame.render_to_screen(black, (edit pass) => {
     pass.camera = camera
     sky.draw(edit pass, set)
+    props.draw(edit pass, set, world)
+    sky.draw_rain(edit pass, set)
     sacks.draw(edit pass, set, sacks.far_sacks(world))
     water.draw(edit pass, set, @seen)
     earth.draw(edit pass, set, @seen)

@@ -17,6 +17,19 @@ pub fn draw(edit pass: RenderPass, set: Stage) {
   })
 }
 
+// Rain falls in slanting lanes, and more of them fill as the storm builds.
+pub fn draw_rain(edit pass: RenderPass, set: Stage) {
+  pass.fill_with_alpha(:alpha, pixel => {
+    at = pixel.position_2d()
+    lane = at.x + at.y * 0.3
+    luck = tile_random(vec2(lane, 0))
+    fall = (at.y + set.time * (45 + luck * 30)) / 14 + luck * 9
+    is_drop = shading.step(tile_random(vec2(lane, fall)), set.storm * 0.45)
+    streak = smoothstep(0.3, 0, fract(fall)) * set.cover(abs(fract(lane) - 0.5) - 0.04)
+    set.lit(rgb(0.8, 0.9, 1)).with_alpha(is_drop * streak * (0.12 + luck * 0.25))
+  })
+}
+
 fn haze(set: Stage) -> Rgb {
   rgb(1, 0.66, 0.36).mix(rgb(0.85, 0.56, 0.24), set.storm).mix(rgb(0.022, 0.04, 0.095), set.night)
 }

@@ -39,5 +39,5 @@ fn color_at(at: Vec2, profile: Profile, set: Stage) -> Rgba {
   whiteness =
     smoothstep(0.3, 0.08, depth) * 0.6 + smoothstep(0.45, 0.9, froth) * rush * exp(-depth / 2.5)
   set.lit(body.mix(foam, saturate(whiteness)))
-    .with_alpha(set.cover(-depth) * mix(0.8, 0.98, smoothstep(5, 14, profile.level - profile.land)))
+    .with_alpha(set.cover(-depth) * mix(0.8, 0.97, smoothstep(7, 20, profile.level - profile.land)))
 }
