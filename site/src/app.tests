@@ -146,6 +146,7 @@ test "left alone, the bank falls, the farm floods, and the tunnel that did it is
   expect color(tab, 52.0, 16.0).b > color(tab, 52.0, 16.0).r
   expect is_water(color(tab, 149.0, 6.0))
   expect tab.is_visible("The farm is flooded. This is the tunnel that brought the bank down.")
+  expect tab.texts(css("#crest p")) == ["Fallen"]
   expect tab.is_visible("Try again") and tab.is_disabled("Ring the bank toe")
 
   tab.click("Hurry")

@@ -44,8 +44,5 @@ pub fn carry(edit ground: Sand, heads: [F64]) {
 }
 
 fn downstream(ground: Sand, heads: [F64], cell: Cell) -> Cell? {
-  Side.all
-    .filter_map(side => neighbor(cell, side))
-    .filter(next => ground.has_room(next))
-    .min_by(next => heads[next])
+  layout.neighbors(cell).filter(next => ground.has_room(next)).min_by(next => heads[next])
 }

@@ -49,6 +49,8 @@ pub fn neighbor(cell: Cell, side: Side) -> Cell? {
   }
 }
 
+pub fn neighbors(cell: Cell) -> List<Cell> { Side.all.filter_map(side => neighbor(cell, side)) }
+
 pub fn are_adjacent(a: Cell, b: Cell) -> Bool {
   (column_of(a) - column_of(b)).abs() + (row_of(a) - row_of(b)).abs() == 1
 }

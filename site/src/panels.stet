@@ -71,11 +71,9 @@ view Figures(now: Report) {
 // In a wide window, each card sits right under the place that it's about.
 pub view Posts(now: Report) {
   <div class="posts">
-    <section id="crest" class.urgent={now.is_bank_too_low}>
+    <section id="crest" class.urgent={now.crest is not :high_enough}>
       <h2>"Crest"</h2>
-      <p>
-        if now.is_bank_too_low { "Too low" } else { "High enough" }
-      </p>
+      <p>{now.crest.label}</p>
       <small>{now.bank_top}</small>
       <footer>
         <OrderButton now={now} order={:raise_crest} label="Raise the crest">"Raise"</OrderButton>

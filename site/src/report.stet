@@ -17,6 +17,12 @@ pub table Condition | label: Str {
   capped            | "Capped"
 }
 
+pub table Crest | label: Str {
+  high_enough   | "High enough"
+  too_low       | "Too low"
+  fallen        | "Fallen"
+}
+
 pub data BoilReport { key outlet: Outlet, condition: Condition, grains: Int }
 
 pub data Report {
@@ -26,7 +32,7 @@ pub data Report {
   river: Text,
   forecast: Text,
   bank_top: Text,
-  is_bank_too_low: Bool,
+  crest: Crest,
   stock: bags.Bags,
   missing: Int,
   in_water: Int,
@@ -45,7 +51,7 @@ pub fn Report.new(world: Valley) -> Report {
     river: in_meters(world.river_level),
     forecast: in_meters(world.flood.crest()),
     bank_top: in_meters(bank_top(world)),
-    is_bank_too_low: is_bank_too_low(world),
+    crest: crest_of(world),
     stock: world.bags,
     missing: world.ground.missing.sum(),
     in_water: world.ground.grains_in_water(),
@@ -66,8 +72,9 @@ fn bank_top(world: Valley) -> F64 {
   top
 }
 
-fn is_bank_too_low(world: Valley) -> Bool {
-  world.phase is :flooding and bank_top(world) < world.flood.highest_to_come()
+fn crest_of(world: Valley) -> Crest {
+  if world.phase is :collapsing(_) | :lost(_) { return :fallen }
+  if bank_top(world) < world.flood.highest_to_come() { :too_low } else { :high_enough }
 }
 
 fn boil_report(world: Valley, outlet: Outlet) -> BoilReport {
@@ -102,7 +109,7 @@ fn news(world: Valley) -> Text {
 fn advice(world: Valley) -> Text {
   conditions = Outlet.all.map(outlet => condition_of(world, outlet))
   if world.spill() > 0.05 { return "The river is coming over the top. Raise the crest!" }
-  if is_bank_too_low(world) {
+  if crest_of(world) is :too_low {
     return "This flood will be higher than the bank. Raise the crest."
   }
 

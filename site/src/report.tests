@@ -28,7 +28,7 @@ test "the last flood needs two bags on the crest, one on top of the other" {
   expect Report(world).news == "This flood will be higher than the bank. Raise the crest."
 
   world.bags.lay(18)
-  expect Report(world).bank_top == "4.30 m" and not Report(world).is_bank_too_low
+  expect Report(world).bank_top == "4.30 m" and Report(world).crest == :high_enough
 }
 
 test "a close call is measured from the tunnel's tip to the riverbed" {

@@ -112,7 +112,6 @@ test "every grain that leaves was pulled by the seepage into an open cell" {
 fn is_pulled(valley: Valley, cell: layout.Cell) -> Bool {
   :sand(grip) = valley.ground.soil[cell] else return false
   heads = valley.seepage.heads
-  layout.Side.all
-    .filter_map(side => layout.neighbor(cell, side))
+  layout.neighbors(cell)
     .any(next => valley.ground.is_open(next) and heads[cell] - heads[next] >= grip)
 }

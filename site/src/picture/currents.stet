@@ -9,8 +9,9 @@ import ./survey { Survey }
 const streak_count = 3000
 const life_seconds = 3
 
-// Cells a second, for a drop in head of 1.0 from one cell to the next.
-const pace = 34
+// Cells a second, for a drop in head of 1.0 from one cell to the next. A streak's speed goes by the
+// square root of the drop, so that a faint seepage can still be seen.
+const pace = 12
 
 data Streak { at: Vec2, velocity: Vec2 = Vec2.zero(), age: F32, seed: u32 }
 
@@ -32,8 +33,8 @@ fn new_streak(seed: u32, age: F32) -> Streak {
 
 pub fn Currents.drift(edit self, seen: Survey, seconds: F32) {
   @streaks.each((_, edit streak) => {
-    flow = downhill(seen, streak.at) * pace
-    streak.velocity = flow / (1 + flow.length() / 22)
+    slope = downhill(seen, streak.at)
+    streak.velocity = slope.normalize_or_zero() * (slope.length().sqrt() * pace)
     streak.at += streak.velocity * seconds
     streak.age += seconds
 
@@ -57,7 +58,7 @@ fn downhill(seen: Survey, at: Vec2) -> Vec2 {
 
 fn Streak.tail(self) -> Vec2 { @at - @velocity * 0.5 - vec2(0.01, 0) }
 
-pub fn Currents.draw(self, edit pass: RenderPass, set: Stage) {
+pub fn Currents.draw(self, edit pass: RenderPass, set: Stage, seen: Survey) {
   pass.draw_quads(
     @streaks,
     :alpha,
@@ -65,8 +66,12 @@ pub fn Currents.draw(self, edit pass: RenderPass, set: Stage) {
     (pixel, streak) => {
       line = set.cover(to_line(pixel.position_2d(), streak.tail(), streak.at) - 0.1 * pixel.uv.x)
       fade = saturate(streak.age * 2) * saturate(life_seconds - streak.age)
-      strength = smoothstep(0, 3.5, streak.velocity.length())
-      set.lit(rgb(0.45, 0.9, 1.1)).with_alpha(line * fade * strength * pixel.uv.x * 0.8)
+      strength = smoothstep(0, 1.5, streak.velocity.length())
+
+      // The sand is pale where the pressure is low, so a streak has to be dark there.
+      color =
+        rgb(0, 0.22, 0.55).mix(rgb(0.45, 0.9, 1.1), smoothstep(1, 7, seen.patch(streak.at).head))
+      set.lit(color).with_alpha(line * fade * strength * pixel.uv.x * 0.8)
     },
   )
 }

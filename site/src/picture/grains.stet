@@ -34,7 +34,8 @@ fn Grains.swim(edit self, ground: Sand, seconds: F32) {
   for cell in 0..layout.cell_count {
     grain = ground.carried[cell] else continue
     from = before.get(grain.number) else center_of(grain.came_from)
-    @swimming[grain.number] = from.mix(center_of(cell), saturate(seconds * 16))
+    lane = shading.direction(F32(grain.number) * 2.4) * 0.2
+    @swimming[grain.number] = from.mix(center_of(cell) + lane, saturate(seconds * 16))
   }
 }
 

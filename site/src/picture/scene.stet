@@ -79,7 +79,7 @@ pub fn Scene.draw(self, canvas: HTMLCanvasElement, world: Valley, aim: Slot?) {
     water.draw(edit pass, set, @seen)
     earth.draw(edit pass, set, @seen)
     springs.draw_heaps(edit pass, set, boils)
-    @currents.draw(edit pass, set)
+    @currents.draw(edit pass, set, @seen)
     springs.draw_water(edit pass, set, boils)
     sacks.draw(edit pass, set, @bags.near_sacks(world, aim))
     if @lit_reach > 0 { tunnels.draw(edit pass, set, world.ground, @lit_reach) }

@@ -76,7 +76,7 @@ fn with_country(behind: Rgb, at: Vec2, set: Stage) -> Rgb {
   woods = at.y - 10.5 - billows(vec2(at.x / 7, 1)) * 4 - noise(at * 0.9) * 0.8
   village = min(to_church(at - vec2(76, 11)), to_windmill(at - vec2(131, 11), set.time))
   far = behind
-    .mix(set.lit(rgb(0.04, 0.15, 0.27)).mix(haze(set), 0.2), set.cover(hills))
+    .mix(set.lit(rgb(0.03, 0.15, 0.32)).mix(haze(set), 0.13), set.cover(hills))
     .mix(set.lit(rgb(0.015, 0.085, 0.125)).mix(haze(set), 0.05), set.cover(min(woods, village)))
     .mix(set.lit(rgb(0.012, 0.055, 0.05)).mix(haze(set), 0.02), set.cover(to_poplars(at, set)))
   far.mix(meadows(at, set), set.cover(at.y - 8))

@@ -2,7 +2,7 @@
 import gpu
 import graphics { RenderPass }
 import shading { Quad, Rgb, Rgba, Vec2, exp, random, rgb, saturate, sin, smoothstep, vec2, white }
-import ../layout { Cell, Outlet, Side, cell_count }
+import ../layout { Cell, Outlet, cell_count }
 import ../sand { Sand }
 import ./shapes { to_line }
 import ./stage { Stage, center_of, crack_x }
@@ -22,32 +22,53 @@ table color_of(outlet: Outlet) -> Rgb {
 pub fn stretches(ground: Sand) -> List<Stretch> {
   open = List.filled_by(cell_count, cell => cell).filter(cell => ground.is_open(cell))
   inward = open.sorted_by(cell => reach_of(ground, cell))
-  served = cells_served(ground, inward)
-  var colors = Map.of(Outlet.all, outlet => (outlet.throat(), color_of(outlet)))
+  (served, diggers) = (cells_served(ground, inward), diggers_of(ground, inward))
   var found =
     Outlet.all.filter(outlet => ground.has_burst(outlet)).flat_map(outlet => crack(outlet))
-  for cell in inward {
-    next = way_out(ground, cell)
-    color = colors.get(next) else panic("a cell comes after its way out")
-    colors[cell] = color
-    found.push(Stretch {
+  for cell, digger in diggers {
+    stretch = Stretch {
       from: bend(ground, cell),
-      to: bend(ground, next) + vec2(0, 0.01),
+      to: bend(ground, way_out(ground, cell)) + vec2(0, 0.01),
       radius: 0.13 * F32(served[cell]).pow(0.26),
       reach: F32(layout.clay_depth + reach_of(ground, cell)),
-      color,
-    })
+      color: color_of(digger),
+    }
+
+    found.push(stretch)
+    if joined_cell(diggers, cell) is some(other) {
+      found.push(Stretch { ..stretch, to: bend(ground, other) })
+    }
   }
 
   found
+}
+
+// The outlet that each open cell's tunnel began at.
+fn diggers_of(ground: Sand, inward: [Int]) -> Map<Cell, Outlet> {
+  var diggers = Map.of(
+    Outlet.all.filter(outlet => ground.has_burst(outlet)),
+    outlet => (outlet.throat(), outlet),
+  )
+  for cell in inward {
+    diggers[cell] = diggers.get(way_out(ground, cell)) else panic("a cell comes after its way out")
+  }
+
+  diggers
+}
+
+// Where a cell has broken through into the tunnel of an outlet that's nearer the bank.
+fn joined_cell(diggers: Map<Cell, Outlet>, cell: Cell) -> Cell? {
+  digger = try diggers.get(cell)
+  layout.neighbors(cell)
+    .first_where(next => diggers.get(next) is some(other) and other.column < digger.column)
 }
 
 fn reach_of(ground: Sand, cell: Cell) -> Int { ground.reach[cell] else panic("the cell is open") }
 
 // The next cell toward the outlet. A throat's is itself.
 fn way_out(ground: Sand, cell: Cell) -> Cell {
-  neighbors = Side.all.filter_map(side => layout.neighbor(cell, side))
-  neighbors.first_where(next => ground.reach[next] == reach_of(ground, cell) - 1) else cell
+  layout.neighbors(cell).first_where(next => ground.reach[next] == reach_of(ground, cell) - 1)
+    else cell
 }
 
 // How many cells have their way out through each one, so that a trunk is wider than its twigs.

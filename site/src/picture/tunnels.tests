@@ -1,3 +1,4 @@
+import ../erosion
 import ../valley { Valley }
 
 test "every hollow cell is lit, and nothing is lit far from one" {
@@ -9,4 +10,23 @@ test "every hollow cell is lit, and nothing is lit far from one" {
   expect lit.size == hollows.size and lit.size > 20
   expect hollows.all(cell => lit.any(stretch => (stretch.from - center_of(cell)).length() < 0.9))
   expect lit.all(stretch => hollows.any(cell => (stretch.to - center_of(cell)).length() < 0.9))
+}
+
+test "tunnels that have met are drawn joined" {
+  var ground = Sand(List.filled(cell_count, :sand(0.0)))
+  heads = List.filled_by(cell_count, cell => -F64(layout.column_of(cell)))
+  ground.burst(:toe)
+  ground.burst(:post)
+  for column in reverse 86..103 {
+    (wall, tip) = (layout.cell_at(column, 0), layout.cell_at(column + 1, 0))
+    while not ground.is_open(wall) {
+      _ = ground.lift(wall, tip, heads)
+      _ = ground.cast_up(:post)
+      erosion.carry(edit ground, heads)
+    }
+  }
+
+  meeting = bend(ground, Outlet.toe.throat())
+  expect stretches(ground)
+    .any(stretch => stretch.color == color_of(:post) and stretch.to == meeting)
 }
