@@ -10,6 +10,11 @@ const looseness = 0.065
 pub fn scour(edit ground: Sand, heads: [F64], edit rng: Rng) -> Bool {
   require heads.size == cell_count
 
+  // Sand that no strong flow pulls toward an opening stays where it is.
+  claim every cell in 0..cell_count {
+    ground.missing[cell] == (old ground.missing)[cell] or is_pulled(ground, heads, cell)
+  }
+
   var has_grown = false
   for cell in 0..cell_count {
     if not ground.has_room(cell) { continue }
@@ -26,6 +31,17 @@ pub fn scour(edit ground: Sand, heads: [F64], edit rng: Rng) -> Bool {
   }
 
   has_grown
+}
+
+spec fn is_pulled(ground: Sand, heads: [F64], cell: Cell) -> Bool {
+  require heads.size == cell_count
+
+  :sand(grip) = ground.soil[cell] else return false
+  any next in 0..cell_count {
+    are_adjacent(cell, next)
+      and ground.reach[next] is not none
+      and heads[cell] - heads[next] >= grip
+  }
 }
 
 // Moves each grain in the water one cell on. Those in front go first, to make room for the rest.

@@ -101,7 +101,7 @@ pub fn Sand.lift(edit self, from: Cell, to: Cell, heads: [F64]) -> Bool {
   }
 
   claim every other in 0..cell_count { other == from or @missing[other] == (old @missing)[other] }
-  claim @heaps == old @heaps
+  claim @heaps == old @heaps and identical(@soil, old @soil)
 
   :sand(needed) = @soil[from] else return false
   steps = @reach[to] else return false
@@ -142,7 +142,7 @@ pub fn Sand.cast_up(edit self, outlet: Outlet) -> Bool {
     other == outlet or @heaps[Int(other)] == (old @heaps)[Int(other)]
   }
 
-  claim @missing == old @missing
+  claim identical(self, Sand { ..old self, carried: @carried, heaps: @heaps })
 
   if @carried[outlet.throat()] is none { return false }
 
