@@ -6,7 +6,7 @@ import graphics
 import ./layout { Slot }
 import ./orders { Order }
 import ./picture/scene { Scene }
-import ./picture/stage
+import ./picture/staging
 import ./report { Report }
 import ./season { Season }
 
@@ -39,7 +39,7 @@ pub fn set_pace(chosen: Pace) { @pace = chosen }
 pub fn ask_for_next_flood() { @wants_next_flood = true }
 
 fn point(event: PointerEvent) {
-  camera = stage.camera_for(F32(event.width / event.height))
+  camera = staging.camera_for(F32(event.width / event.height))
   @aim = orders.slot_at(camera.top_left.x + camera.size.x * F32(event.x / event.width))
 }
 

@@ -3,8 +3,8 @@ import gpu
 import graphics { RenderPass }
 import shading { Quad, Vec2, mix, random, rgb, saturate, smoothstep, vec2 }
 import ./shapes { to_line }
-import ./stage { Stage, sand_bottom, sand_top }
-import ./survey { Survey }
+import ./staging { Stage, sand_bottom, sand_top }
+import ./surveying { Survey }
 
 const streak_count = 3000
 const life_seconds = 3
@@ -27,18 +27,18 @@ pub fn Currents.new() -> Currents {
 }
 
 fn new_streak(seed: u32, age: F32) -> Streak {
-  at = vec2(random(seed *% 2) * stage.width, mix(sand_top, sand_bottom, random(seed *% 2 +% 1)))
+  at = vec2(random(seed *% 2) * staging.width, mix(sand_top, sand_bottom, random(seed *% 2 +% 1)))
   Streak { at, age, seed }
 }
 
-pub fn Currents.drift(edit self, seen: Survey, seconds: F32) {
+pub fn Currents.drift(edit self, survey: Survey, seconds: F32) {
   @streaks.each((_, edit streak) => {
-    slope = downhill(seen, streak.at)
+    slope = downhill(survey, streak.at)
     streak.velocity = slope.normalize_or_zero() * (slope.length().sqrt() * pace)
     streak.at += streak.velocity * seconds
     streak.age += seconds
 
-    patch = seen.patch(streak.at)
+    patch = survey.patch(streak.at)
     if streak.age > life_seconds
         or patch.clay > 0.05
         or patch.hollow > 0.5
@@ -48,30 +48,30 @@ pub fn Currents.drift(edit self, seen: Survey, seconds: F32) {
   })
 }
 
-fn downhill(seen: Survey, at: Vec2) -> Vec2 {
+fn downhill(survey: Survey, at: Vec2) -> Vec2 {
   (across, up) = (vec2(0.5, 0), vec2(0, 0.5))
   vec2(
-    seen.patch(at - across).head - seen.patch(at + across).head,
-    seen.patch(at - up).head - seen.patch(at + up).head,
+    survey.patch(at - across).head - survey.patch(at + across).head,
+    survey.patch(at - up).head - survey.patch(at + up).head,
   )
 }
 
 fn Streak.tail(self) -> Vec2 { @at - @velocity * 0.5 - vec2(0.01, 0) }
 
-pub fn Currents.draw(self, edit pass: RenderPass, set: Stage, seen: Survey) {
+pub fn Currents.draw(self, edit pass: RenderPass, stage: Stage, survey: Survey) {
   pass.draw_quads(
     @streaks,
     :alpha,
-    streak => Quad.stroke(streak.tail(), streak.at, 0.1 + set.pixel),
+    streak => Quad.stroke(streak.tail(), streak.at, 0.1 + stage.pixel),
     (pixel, streak) => {
-      line = set.cover(to_line(pixel.position_2d(), streak.tail(), streak.at) - 0.1 * pixel.uv.x)
+      line = stage.cover(to_line(pixel.position_2d(), streak.tail(), streak.at) - 0.1 * pixel.uv.x)
       fade = saturate(streak.age * 2) * saturate(life_seconds - streak.age)
       strength = smoothstep(0, 1.5, streak.velocity.length())
 
       // The sand is pale where the pressure is low, so a streak has to be dark there.
       color =
-        rgb(0, 0.22, 0.55).mix(rgb(0.45, 0.9, 1.1), smoothstep(1, 7, seen.patch(streak.at).head))
-      set.lit(color).with_alpha(line * fade * strength * pixel.uv.x * 0.8)
+        rgb(0, 0.22, 0.55).mix(rgb(0.45, 0.9, 1.1), smoothstep(1, 7, survey.patch(streak.at).head))
+      stage.lit(color).with_alpha(line * fade * strength * pixel.uv.x * 0.8)
     },
   )
 }

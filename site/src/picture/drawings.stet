@@ -3,7 +3,7 @@ import shading {
   Rgb, Rgba, Vec2, abs, exp, fract, noise, rgb, sin, smoothstep, step, transparent, vec2,
 }
 import ./shapes { to_box, to_line, to_oval }
-import ./stage { Stage }
+import ./staging { Stage }
 
 const wood = rgb(0.26, 0.14, 0.06)
 const soot = rgb(0.015, 0.015, 0.02)
@@ -24,12 +24,12 @@ pub fn Drawing.extent(self) -> Vec2 {
 }
 
 // The paint on one pixel so far, which is premultiplied.
-data Brush { at: Vec2, set: Stage, paint: Rgba = transparent }
+data Brush { at: Vec2, stage: Stage, paint: Rgba = transparent }
 
-fn Brush.fill(edit self, color: Rgb, distance: F32) { @shine(@set.lit(color), distance) }
+fn Brush.fill(edit self, color: Rgb, distance: F32) { @shine(@stage.lit(color), distance) }
 
 fn Brush.shine(edit self, color: Rgb, distance: F32) {
-  @paint = @paint.mix(color.opaque(), @set.cover(distance))
+  @paint = @paint.mix(color.opaque(), @stage.cover(distance))
 }
 
 fn Brush.lamp(edit self, distance: F32) {
@@ -37,8 +37,8 @@ fn Brush.lamp(edit self, distance: F32) {
   @paint += lamplight.with_alpha(0) * (smoothstep(3, 0, distance).powi(3) * 0.16)
 }
 
-pub fn Drawing.color_at(self, at: Vec2, set: Stage) -> Rgba {
-  var brush = Brush { at, set }
+pub fn Drawing.color_at(self, at: Vec2, stage: Stage) -> Rgba {
+  var brush = Brush { at, stage }
   match self {
     :house => brush.house()
     :farmer => brush.farmer()
@@ -76,16 +76,16 @@ fn Brush.house(edit self) {
 }
 
 fn Brush.smoke(edit self, at: Vec2) {
-  off_center = abs(at.x - at.y * 0.35 - sin(at.y * 0.8 - @set.time * 2) * at.y * 0.06)
-  puffs = noise(vec2(at.x, at.y - @set.time * 2) * 0.9)
+  off_center = abs(at.x - at.y * 0.35 - sin(at.y * 0.8 - @stage.time * 2) * at.y * 0.06)
+  puffs = noise(vec2(at.x, at.y - @stage.time * 2) * 0.9)
   thickness =
     smoothstep(0.6 + abs(at.y) * 0.22, 0, off_center) * smoothstep(9, 0, at.y) * step(0, at.y)
-  @paint = @set.lit(whitewash).opaque() * (thickness * puffs * 0.7)
+  @paint = @stage.lit(whitewash).opaque() * (thickness * puffs * 0.7)
 }
 
 fn Brush.farmer(edit self) {
   at = @at
-  hand = vec2(1.6, 3.7 + sin(@set.time * 1.3) * 0.25)
+  hand = vec2(1.6, 3.7 + sin(@stage.time * 1.3) * 0.25)
   @fill(soot, to_line(vec2(abs(at.x), at.y), vec2(0.45, 0), vec2(0.3, 2)) - 0.28)
   @fill(oilskin * 0.8, max(to_oval(at, vec2(0, 1.8), vec2(1.05, 2.6)), 1.6 - at.y))
   @fill(oilskin, to_line(at, vec2(0.1, 3.7), hand) - 0.26)
@@ -107,7 +107,7 @@ fn Brush.sheep(edit self) {
     whitewash * (0.5 + at.y * 0.25),
     to_oval(at, vec2(0, 1.3), vec2(1.35, 0.8)) + (noise(at * 3) - 0.5) * 0.25,
   )
-  @fill(soot, to_oval(at, vec2(1.4, 1.2 + sin(@set.time * 0.5) * 0.45), vec2(0.48, 0.34)))
+  @fill(soot, to_oval(at, vec2(1.4, 1.2 + sin(@stage.time * 0.5) * 0.45), vec2(0.48, 0.34)))
 }
 
 fn Brush.fence(edit self) {

@@ -4,7 +4,7 @@ import graphics { RenderPass }
 import shading { Quad, Vec2, random, rgb, saturate, smoothstep, vec2 }
 import ../layout { Outlet, outlet_count }
 import ../sand { Sand }
-import ./stage { Stage, center_of, crack_x, sand_top }
+import ./staging { Stage, center_of, crack_x, sand_top }
 
 const climb_seconds: F32 = 0.5
 const fall_seconds: F32 = 1.1
@@ -48,14 +48,14 @@ pub fn Grains.heap_height(self, outlet: Outlet) -> F32 {
 fn Spout.place(self, heap_height: F32) -> Vec2 {
   if @age < climb_seconds {
     y = shading.mix(sand_top, heap_height, @age / climb_seconds)
-    return vec2(crack_x(stage.middle_of(@outlet), y), y)
+    return vec2(crack_x(staging.middle_of(@outlet), y), y)
   }
 
   flown = (@age - climb_seconds) / fall_seconds
   throw = (random(@number * 2) - 0.5) * 7
   leap = (1.5 + random(@number * 2 + 1) * 2) * 4 * flown * (1 - flown)
   slope = min(throw.abs() * 0.5, heap_height) * flown
-  vec2(stage.middle_of(@outlet) + throw * flown, heap_height + leap - slope)
+  vec2(staging.middle_of(@outlet) + throw * flown, heap_height + leap - slope)
 }
 
 fn Grains.places(self) -> List<Vec2> {
@@ -63,7 +63,7 @@ fn Grains.places(self) -> List<Vec2> {
   @swimming.values() + @spouts.map(spout => spout.place(heights[Int(spout.outlet)]))
 }
 
-pub fn Grains.draw(self, edit pass: RenderPass, set: Stage) {
+pub fn Grains.draw(self, edit pass: RenderPass, stage: Stage) {
   pass.draw_quads(
     gpu.Buffer.of(@places()),
     :alpha,
@@ -72,7 +72,7 @@ pub fn Grains.draw(self, edit pass: RenderPass, set: Stage) {
       // A dark rim sets a grain off from the sand that it came from.
       distance = (pixel.position_2d() - place).length()
       rgb(0.08, 0.03, 0)
-        .mix(rgb(1, 0.8, 0.25), set.cover(distance - 0.28))
+        .mix(rgb(1, 0.8, 0.25), stage.cover(distance - 0.28))
         .with_alpha(smoothstep(0.55, 0.25, distance))
     },
   )

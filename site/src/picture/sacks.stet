@@ -5,7 +5,7 @@ import shading { Quad, Rgba, Vec2, abs, noise, random, rgb, saturate, sin, smoot
 import ../bags { Bags }
 import ../layout { Outlet, Slot, slot_count, slot_width }
 import ../valley { Valley }
-import ./stage { Stage }
+import ./staging { Stage }
 
 const bag_size = vec2(F32(slot_width), F32(bags.bag_height))
 const pile_left: F32 = 152.5
@@ -106,22 +106,22 @@ pub fn Sacks.near_sacks(self, world: Valley, aim: Slot?) -> List<Sack> {
   sacks + @tosses.map(toss => toss.sack(world))
 }
 
-pub fn draw(edit pass: RenderPass, set: Stage, sacks: List<Sack>) {
+pub fn draw(edit pass: RenderPass, stage: Stage, sacks: List<Sack>) {
   pass.draw_quads(
     gpu.Buffer.of(sacks),
     :alpha,
     sack => Quad.rectangle(sack.at, bag_size * (sack.scale * 1.3), sack.tilt),
-    (pixel, sack) => sack.color_at(pixel, set),
+    (pixel, sack) => sack.color_at(pixel, stage),
   )
 }
 
 // A bag is a plump cushion of burlap, with a stitched seam along its side.
-fn Sack.color_at(self, pixel: Fragment, set: Stage) -> Rgba {
+fn Sack.color_at(self, pixel: Fragment, stage: Stage) -> Rgba {
   at = (pixel.uv - 0.5) * 2.3
   bulge = (abs(at.x).powi(4) + abs(at.y).powi(3)).pow(0.3)
   weave = noise(at * vec2(9, 6) + @shade * 50) * 0.2
   seam =
     smoothstep(0.12, 0.04, abs(at.y + 0.2 - at.x * at.x * 0.25)) * saturate(sin(at.x * 22) + 0.6)
   light = (0.68 + at.y * 0.36 + weave - seam * 0.25) * smoothstep(1.12, 0.72, bulge)
-  set.lit(rgb(0.92, 0.78, 0.52) * (light * @shade)).with_alpha(set.cover(bulge - 1) * @alpha)
+  stage.lit(rgb(0.92, 0.78, 0.52) * (light * @shade)).with_alpha(stage.cover(bulge - 1) * @alpha)
 }

@@ -12,8 +12,8 @@ import ./props
 import ./sacks { Sacks }
 import ./sky
 import ./springs { Spring }
-import ./stage { Stage }
-import ./survey { Survey }
+import ./staging { Stage }
+import ./surveying { Survey }
 import ./tunnels
 import ./water
 
@@ -22,7 +22,7 @@ const light_speed = 14
 
 // All that's only for show. It's on the GPU, and is made afresh if the browser takes that away.
 pub type Scene {
-  seen: Survey,
+  survey: Survey,
   currents: Currents,
   grains: Grains,
   bags: Sacks,
@@ -33,7 +33,7 @@ pub type Scene {
 }
 
 pub fn Scene.new() -> Scene {
-  Scene { seen: Survey(), currents: Currents(), grains: Grains(), bags: Sacks() }
+  Scene { survey: Survey(), currents: Currents(), grains: Grains(), bags: Sacks() }
 }
 
 // A scene for the next valley, whose sky goes on from this one's.
@@ -48,8 +48,8 @@ pub fn Scene.toss_bags(edit self, world: Valley, real_seconds: F32) {
 pub fn Scene.follow(edit self, world: Valley, seconds: F32) {
   // Shaders get the time as an F32, which would grow coarse if it didn't start again each hour.
   @time = (@time + seconds) % 3600.0
-  @seen.update(world)
-  @currents.drift(@seen, seconds)
+  @survey.update(world)
+  @currents.drift(@survey, seconds)
   @grains.follow(world.ground, seconds)
   storm = if world.phase is :flooding | :collapsing(_) { F32(world.flood.strength()) } else { 0 }
   @storm = mix(@storm, storm, min(seconds, 1))
@@ -59,30 +59,39 @@ pub fn Scene.follow(edit self, world: Valley, seconds: F32) {
 
 pub fn Scene.draw(self, canvas: HTMLCanvasElement, world: Valley, aim: Slot?) {
   frame = graphics.Frame.new(canvas)
-  camera = stage.camera_for(F32(frame.width) / F32(frame.height))
-  set = Stage {
-    camera,
+  camera = staging.camera_for(F32(frame.width) / F32(frame.height))
+  stage = Stage {
     pixel: camera.size.x / F32(frame.width),
     time: F32(@time),
     storm: @storm,
     night: @night,
   }
 
-  boils =
-    gpu.Buffer.of(Outlet.all.map(outlet => Spring(world, outlet, @grains.heap_height(outlet))))
   frame.render_to_screen(black, (edit pass) => {
     pass.camera = camera
-    sky.draw(edit pass, set)
-    props.draw(edit pass, set, world)
-    sky.draw_rain(edit pass, set)
-    sacks.draw(edit pass, set, sacks.far_sacks(world))
-    water.draw(edit pass, set, @seen)
-    earth.draw(edit pass, set, @seen)
-    springs.draw_heaps(edit pass, set, boils)
-    @currents.draw(edit pass, set, @seen)
-    springs.draw_water(edit pass, set, boils)
-    sacks.draw(edit pass, set, @bags.near_sacks(world, aim))
-    if @lit_reach > 0 { tunnels.draw(edit pass, set, world.ground, @lit_reach) }
-    @grains.draw(edit pass, set)
+    @draw_layers(edit pass, stage, world, aim)
   })
+}
+
+fn Scene.draw_layers(
+  self,
+  edit pass: graphics.RenderPass,
+  stage: Stage,
+  world: Valley,
+  aim: Slot?,
+) {
+  boils =
+    gpu.Buffer.of(Outlet.all.map(outlet => Spring(world, outlet, @grains.heap_height(outlet))))
+  sky.draw(edit pass, stage)
+  props.draw(edit pass, stage, world)
+  sky.draw_rain(edit pass, stage)
+  sacks.draw(edit pass, stage, sacks.far_sacks(world))
+  water.draw(edit pass, stage, @survey)
+  earth.draw(edit pass, stage, @survey)
+  springs.draw_heaps(edit pass, stage, boils)
+  @currents.draw(edit pass, stage, @survey)
+  springs.draw_water(edit pass, stage, boils)
+  sacks.draw(edit pass, stage, @bags.near_sacks(world, aim))
+  if @lit_reach > 0 { tunnels.draw(edit pass, stage, world.ground, @lit_reach) }
+  @grains.draw(edit pass, stage)
 }

@@ -5,7 +5,7 @@ import shading { Quad, Rgb, Rgba, Vec2, exp, random, rgb, saturate, sin, smooths
 import ../layout { Cell, Outlet, cell_count }
 import ../sand { Sand }
 import ./shapes { to_line }
-import ./stage { Stage, center_of, crack_x }
+import ./staging { Stage, center_of, crack_x }
 
 const glow_radius: F32 = 7
 
@@ -89,7 +89,7 @@ fn bend(ground: Sand, cell: Cell) -> Vec2 {
 }
 
 fn crack(outlet: Outlet) -> List<Stretch> {
-  middle = stage.middle_of(outlet)
+  middle = staging.middle_of(outlet)
   List.filled_by(layout.clay_depth, depth => {
     (top, bottom) = (-F32(depth) - 0.2, -F32(depth) - 1.2)
     (from, to) = (vec2(crack_x(middle, top), top), vec2(crack_x(middle, bottom), bottom))
@@ -98,7 +98,7 @@ fn crack(outlet: Outlet) -> List<Stretch> {
 }
 
 // `lit` is how far the light has come.
-pub fn draw(edit pass: RenderPass, set: Stage, ground: Sand, lit: F32) {
+pub fn draw(edit pass: RenderPass, stage: Stage, ground: Sand, lit: F32) {
   shown = gpu.Buffer.of(stretches(ground).filter(stretch => stretch.reach < lit))
   pass.draw_quads(
     shown,
@@ -109,8 +109,8 @@ pub fn draw(edit pass: RenderPass, set: Stage, ground: Sand, lit: F32) {
   pass.draw_quads(
     shown,
     :max,
-    stretch => Quad.stroke(stretch.from, stretch.to, stretch.radius + set.pixel),
-    (pixel, stretch) => stretch.core_at(pixel.position_2d(), set),
+    stretch => Quad.stroke(stretch.from, stretch.to, stretch.radius + stage.pixel),
+    (pixel, stretch) => stretch.core_at(pixel.position_2d(), stage),
   )
 }
 
@@ -122,9 +122,9 @@ fn Stretch.glow_at(self, at: Vec2, lit: F32) -> Rgba {
 }
 
 // Pulses run along a tunnel the way that its grains went.
-fn Stretch.core_at(self, at: Vec2, set: Stage) -> Rgba {
+fn Stretch.core_at(self, at: Vec2, stage: Stage) -> Rgba {
   distance = to_line(at, @from, @to)
-  pulse = saturate(sin(@reach * 0.3 + set.time * 3)).powi(4)
+  pulse = saturate(sin(@reach * 0.3 + stage.time * 3)).powi(4)
   heat = smoothstep(@radius, 0, distance) * (0.4 + pulse * 0.6)
-  @color.mix(white, heat).opaque() * set.cover(distance - @radius)
+  @color.mix(white, heat).opaque() * stage.cover(distance - @radius)
 }

@@ -4,7 +4,7 @@ import graphics { Grid }
 import shading { Vec2, vec2 }
 import ../layout { Cell, Column, cell_at, columns, rows }
 import ../valley { Valley }
-import ./stage { sand_top }
+import ./staging { sand_top }
 
 // One column of the surface. `level` is the height of the water's top.
 pub data Profile { land: F32 = 0, level: F32 = 0, speed: F32 = 0 }

@@ -10,7 +10,7 @@ pub const sand_bottom = F32(-layout.clay_depth - layout.rows)
 const least_height: F32 = 84
 
 // `storm` and `night` run from 0.0 to 1.0, and `pixel` is a pixel's size in cells.
-pub data Stage { camera: Camera2d, pixel: F32, time: F32, storm: F32, night: F32 }
+pub data Stage { pixel: F32, time: F32, storm: F32, night: F32 }
 
 // The whole cross-section is always in view. The camera's height is negative, so that y runs up.
 pub fn camera_for(aspect: F32) -> Camera2d {
