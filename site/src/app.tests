@@ -49,6 +49,9 @@ test "the first screen shows the river, the bank, the field and the layers under
   expect is_red(color(tab, 170.0, 10.0)) and is_red(color(tab, 18.0, 1.6))
   expect is_red(color(tab, 29.0, 17.0))
   expect color(tab, 149.2, 2.5).r > 200 and is_earth(color(tab, 141.5, 1.5))
+
+  // The sheep and the ducks are the only white things in the meadow.
+  expect color(tab, 110.3, 7.0).b > 170 and color(tab, 7.0, 1.6).r > 200
 }
 
 test "the river rises, and goes on rising after the GPU has been lost" {
@@ -233,4 +236,30 @@ test "a pause holds the river still, but bags can be laid" {
   tab.click("Play")
   wait(3s)
   expect tab.texts(css("#river strong")) != before
+}
+
+test "caps on every weak spot glow with the strain, until one is blown off" {
+  set_time_limit(480s)
+  tab = open_valley()
+  for name in ["bank toe", "fence post", "molehill", "old stump"] { tab.click("Cap the {name}") }
+  expect test_tabs.becomes_true(20s, () => tab.texts(css(".at-toe p")) == ["About to burst"])
+  wait(1s)
+  draw(tab)
+  expect count_in(tab, (84, -5), (87, -2), seen => is_red(seen) and seen.r > 160) > 0
+  expect is_bag(color(tab, 85.5, 1.2))
+
+  wait(4s)
+  draw(tab)
+  expect figure(tab, "#bags small:last-of-type") > 0 and figure(tab, "#bags strong") == 32
+  expect count_in(tab, (84, -5), (87, -2), seen => is_red(seen) and seen.r > 160) == 0
+}
+
+test "the panels fit a phone" {
+  set_time_limit(480s)
+  tab = open_valley()
+  tab.resize(390, 800)
+  wait(400ms)
+  for selector in ["header", ".posts", ".at-post"] {
+    expect not tab.overflows_horizontally(css(selector))
+  }
 }
