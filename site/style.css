@@ -17,7 +17,13 @@ header, .posts { position: fixed; pointer-events: none; }
 header button, .posts section { pointer-events: auto; }
 
 header { inset: 1rem 1.2rem auto; display: flex; justify-content: space-between; align-items: start; gap: 1rem; }
-header::before { content: ""; position: fixed; inset: 0 0 auto; z-index: -1; height: min(14rem, 28vh); background: linear-gradient(#0b2440b0, #0b244000); }
+header::before {
+  content: "";
+  position: fixed;
+  inset: 0;
+  z-index: -1;
+  background: radial-gradient(58vw 30vh at top left, #0b2440d0, #0b244000);
+}
 .story { display: grid; justify-items: start; gap: 0.3rem; text-shadow: 0 1px 6px #0b1420; }
 .story p { font-size: clamp(0.9rem, 1.25vw, 1.2rem); }
 .figures { display: flex; gap: 0.4rem; }

@@ -219,6 +219,7 @@ test "rings hold the first flood, and the next one is higher than the bank" {
   tab.click("Hurry")
   wait(21s)
   expect tab.has_text(css(".story p"), "The bank held. The nearest tunnel stopped")
+  expect tab.attribute("Play", "aria-pressed") == "true"
   tab.click("Next flood")
   wait(400ms)
   expect tab.texts(css("#river h2, #bags strong, #crest p")) == ["Flood 2 of 3", "36", "Too low"]

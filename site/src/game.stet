@@ -89,7 +89,12 @@ fn advance(edit winter: Season, edit picture: Scene, real_seconds: F64) {
 
   for order in replace(edit @waiting, []) { winter.obey(order) }
   seconds = real_seconds * @pace.speed
+  was_night = winter.world.phase.is_night()
   winter.advance(seconds)
+
+  // Someone who hurried through the flood still gets time to look at its tunnels.
+  if winter.world.phase.is_night() and not was_night { @pace = :normal }
+
   picture.follow(winter.world, F32(seconds))
   picture.toss_bags(winter.world, F32(real_seconds))
   @latest = Report(winter.world)
