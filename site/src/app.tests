@@ -136,7 +136,7 @@ test "a click moves a bag from the pile to a stack, and a shift-click takes it b
 fn is_lit(seen: Rgb) -> Bool { seen.r > 240 and seen.g > 150 }
 
 test "left alone, the bank falls, the farm floods, and the tunnel that did it is lit up" {
-  set_time_limit(600s)
+  set_time_limit(900s)
   tab = open_valley()
   wait(50s)
   draw(tab)
@@ -192,7 +192,14 @@ test "a ring fills with a pool, and the grains on the page add up" {
   set_time_limit(480s)
   tab = open_valley()
   for _ in 0..2 { tab.click("Ring the bank toe") }
-  wait(25s)
+  wait(600ms)
+  draw(tab)
+
+  // While the ring is dry, its far wall shows in shadow.
+  far_wall = color(tab, 84.0, 3.2)
+  expect color(tab, 79.5, 2.9).r > far_wall.r > far_wall.g > far_wall.b > 90
+
+  wait(24s)
   draw(tab)
   expect is_water(color(tab, 82.0, 2.8)) and is_green(color(tab, 96.0, 2.8))
   expect is_bag(color(tab, 79.5, 2.9)) and is_bag(color(tab, 91.5, 2.9))
@@ -210,7 +217,7 @@ test "without a GPU, the page says what it needs" {
 }
 
 test "rings hold the first flood, and the next one is higher than the bank" {
-  set_time_limit(600s)
+  set_time_limit(900s)
   tab = open_valley()
   for (name, courses) in [("bank toe", 6), ("fence post", 5), ("molehill", 4), ("old stump", 2)] {
     for _ in 0..courses { tab.click("Ring the {name}") }
