@@ -19,7 +19,12 @@ pub type Row = Int where 0 <= it < rows
 // makes the seepage quick to solve.
 pub type Cell = Int where 0 <= it < cell_count
 
-pub fn cell_at(column: Column, row: Row) -> Cell { column * rows + row }
+pub fn cell_at(column: Column, row: Row) -> Cell {
+  claim column_of(result) == column and row_of(result) == row
+
+  column * rows + row
+}
+
 pub fn column_of(cell: Cell) -> Column { cell / rows }
 pub fn row_of(cell: Cell) -> Row { cell % rows }
 
@@ -49,9 +54,19 @@ pub fn neighbor(cell: Cell, side: Side) -> Cell? {
   }
 }
 
-pub fn neighbors(cell: Cell) -> List<Cell> { Side.all.filter_map(side => neighbor(cell, side)) }
+pub fn neighbors(cell: Cell) -> List<Cell> {
+  claim every other: Cell { result.has(other) == are_adjacent(cell, other) }
 
+  Side.all.filter_map(side => neighbor(cell, side))
+}
+
+// The sand's code and its claims both rely on this, so its own claim uses only the cells' numbers.
 pub fn are_adjacent(a: Cell, b: Cell) -> Bool {
+  spec are_side_by_side = (a - b).abs() == rows
+  spec are_stacked = (a - b).abs() == 1 and max(a, b) % rows != 0
+
+  claim result == (are_side_by_side or are_stacked)
+
   (column_of(a) - column_of(b)).abs() + (row_of(a) - row_of(b)).abs() == 1
 }
 
