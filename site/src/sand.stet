@@ -59,6 +59,7 @@ spec fn leads_out(reach: [Int?], cell: Cell, steps: Int) -> Bool {
 pub fn Sand.new(take soil: List<Soil>) -> Sand {
   require soil.size == cell_count
   claim result.lifted == 0 and result.reach.all(steps => steps is none)
+  claim identical(result.soil, old soil)
 
   Sand {
     soil,
@@ -79,7 +80,11 @@ pub fn Sand.grains_in_water(self) -> Int { @carried.count(grain => grain is not 
 
 // Cracks the clay at an outlet, which gives the sand beside its throat somewhere to go.
 pub fn Sand.burst(edit self, outlet: Outlet) {
-  claim @has_burst(outlet)
+  claim @reach[outlet.throat()] == (old @reach[outlet.throat()] else 0)
+  claim every other in 0..cell_count {
+    other == outlet.throat() or @reach[other] == (old @reach)[other]
+  }
+
   claim identical(self, Sand { ..old self, reach: @reach })
 
   if not @has_burst(outlet) { @reach[outlet.throat()] = 0 }
@@ -97,10 +102,14 @@ pub fn Sand.lift(edit self, from: Cell, to: Cell, heads: [F64]) -> Bool {
   claim result == (is_strong and has_grain and has_space)
   claim result or identical(self, old self)
   claim if result {
-    @missing[from] == old @missing[from] + 1 and @carried[to] is not none
+    @missing[from] == old @missing[from] + 1
+      and @carried[to] == Grain { number: old @lifted, came_from: from }
+      and (@reach[from] is not none) == (@missing[from] == grains_per_cell)
   }
 
   claim every other in 0..cell_count { other == from or @missing[other] == (old @missing)[other] }
+  claim every other in 0..cell_count { other == from or @reach[other] == (old @reach)[other] }
+  claim every other in 0..cell_count { other == to or @carried[other] == (old @carried)[other] }
   claim @heaps == old @heaps and identical(@soil, old @soil)
 
   :sand(needed) = @soil[from] else return false
@@ -120,9 +129,17 @@ pub fn Sand.lift(edit self, from: Cell, to: Cell, heads: [F64]) -> Bool {
 pub fn Sand.drift(edit self, from: Cell, to: Cell, heads: [F64]) -> Bool {
   require heads.size == cell_count
   spec is_downstream = are_adjacent(from, to) and heads[to] < heads[from]
+  spec has_space = old @reach[to] is not none and old @carried[to] is none
 
-  claim result == (is_downstream and old @carried[from] is not none and old @has_room(to))
-  claim if result { @carried[from] is none and @carried[to] is not none }
+  claim result == (is_downstream and old @carried[from] is not none and has_space)
+  claim if result {
+    @carried[from] is none and @carried[to] == old @carried[from]
+  }
+
+  claim every other in 0..cell_count {
+    other == from or other == to or @carried[other] == (old @carried)[other]
+  }
+
   claim result or identical(self, old self)
   claim identical(self, Sand { ..old self, carried: @carried })
 
@@ -140,6 +157,11 @@ pub fn Sand.cast_up(edit self, outlet: Outlet) -> Bool {
   claim @heaps[Int(outlet)] == old @heaps[Int(outlet)] + (if result { 1 } else { 0 })
   claim every other: Outlet {
     other == outlet or @heaps[Int(other)] == (old @heaps)[Int(other)]
+  }
+
+  claim @carried[outlet.throat()] is none
+  claim every other in 0..cell_count {
+    other == outlet.throat() or @carried[other] == (old @carried)[other]
   }
 
   claim identical(self, Sand { ..old self, carried: @carried, heaps: @heaps })
