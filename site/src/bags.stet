@@ -56,6 +56,7 @@ pub fn Bags.take_back(edit self, slot: Slot) {
 // Tears every bag in a stack, as when the pressure blows a cap off.
 pub fn Bags.tear(edit self, slot: Slot) {
   claim @stacks[slot] == 0 and @torn == old @torn + old @stacks[slot] and @pile == old @pile
+  claim every other in 0..slot_count { other == slot or @stacks[other] == (old @stacks)[other] }
 
   @torn += @stacks[slot]
   @stacks[slot] = 0
@@ -79,6 +80,7 @@ pub fn Bags.can_raise_ring(self, outlet: Outlet) -> Bool {
 }
 
 pub fn Bags.raise_ring(edit self, outlet: Outlet) {
+  claim is_ringed(old self, self, outlet)
   claim if old @can_raise_ring(outlet) { @ring_height(outlet) == old @ring_height(outlet) + 1 }
 
   // No bag is spent on half a course, which would hold no more water than before.
@@ -90,6 +92,19 @@ pub fn Bags.raise_ring(edit self, outlet: Outlet) {
   height = @ring_height(outlet)
   if @stacks[left] == height { @lay(left) }
   if @stacks[right] == height { @lay(right) }
+}
+
+// What Ring does, said without the helpers that it uses: each wall comes up to one course above the
+// lower of the two if the pile can pay for that, and no other stack changes.
+pub spec fn is_ringed(before: Bags, after: Bags, outlet: Outlet) -> Bool {
+  (left, right) = (outlet.slot() - 2, outlet.slot() + 2)
+  course = min(before.stacks[left], before.stacks[right]) + 1
+  cost = max(course - before.stacks[left], 0) + max(course - before.stacks[right], 0)
+  fits = course <= tallest_stack and cost <= before.pile
+  every slot, was in before.stacks {
+    after.stacks[slot]
+      == (if fits and (slot == left or slot == right) { max(was, course) } else { was })
+  }
 }
 
 // The number of bags that lie right on top of an outlet.

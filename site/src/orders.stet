@@ -14,6 +14,26 @@ pub type Order =
   | clear_crest
 
 pub fn Order.carry_out(self, edit stock: Bags) {
+  // Slots 16 to 18 are the crest.
+  claim match self {
+    :lay(slot) => is_laid(old stock, stock, slot)
+    :take_back(slot) => is_only_change(old stock, stock, slot, max(old stock.stacks[slot] - 1, 0))
+    :ring(outlet) => bags.is_ringed(old stock, stock, outlet)
+    :raise_crest => is_laid(old stock, stock, 17)
+    :clear_crest => is_cleared(old stock, stock, 16, 18)
+    :clear(outlet) => is_cleared(old stock, stock, outlet.slot() - 2, outlet.slot() + 3)
+  }
+
+  // No order costs the player a bag, and no button at one outlet touches another's ring or cap.
+  claim stock.torn == old stock.torn
+  claim if self is :ring(outlet) | :clear(outlet) {
+    every other: Outlet {
+      other == outlet
+        or (stock.ring_height(other) == (old stock).ring_height(other)
+          and stock.cap(other) == (old stock).cap(other))
+    }
+  }
+
   match self {
     :lay(slot) => stock.lay(slot)
     :take_back(slot) => stock.take_back(slot)
@@ -28,6 +48,27 @@ pub fn Order.carry_out(self, edit stock: Bags) {
   }
 }
 
+spec fn is_laid(before: Bags, after: Bags, slot: Slot) -> Bool {
+  is_only_change(
+    before,
+    after,
+    slot,
+    before.stacks[slot] + (if before.can_lay(slot) { 1 } else { 0 }),
+  )
+}
+
+spec fn is_only_change(before: Bags, after: Bags, changed: Slot, height: Int) -> Bool {
+  every slot, was in before.stacks {
+    after.stacks[slot] == (if slot == changed { height } else { was })
+  }
+}
+
+spec fn is_cleared(before: Bags, after: Bags, first: Int, last: Int) -> Bool {
+  every slot, was in before.stacks {
+    after.stacks[slot] == (if first <= slot <= last { 0 } else { was })
+  }
+}
+
 pub fn Order.would_change(self, stock: Bags) -> Bool {
   var tried = copy stock
   @carry_out(edit tried)
@@ -35,6 +76,8 @@ pub fn Order.would_change(self, stock: Bags) -> Bool {
 }
 
 fn clear_slots(edit stock: Bags, first: Slot, last: Slot) {
+  claim is_cleared(old stock, stock, first, last) and stock.torn == old stock.torn
+
   for slot in first..=last {
     while stock.stacks[slot] > 0 { stock.take_back(slot) }
   }
