@@ -20,6 +20,7 @@ pub type Seepage {
   vents: List<Vent>,
   solver: Solver? = none,
 }
+  claim @heads.size == cell_count and @vents.size == outlet_count
 
 pub fn Seepage.new() -> Seepage {
   Seepage { heads: List.filled(cell_count, 0.0), vents: List.filled(outlet_count, Vent {}) }
@@ -31,6 +32,14 @@ pub fn Seepage.set_river(edit self, level: F64) { @river_level = level }
 pub fn Seepage.set_outlet(edit self, outlet: Outlet, ease: F64, pool_level: F64) {
   if ease != @vents[Int(outlet)].ease { @solver = none }
   @vents[Int(outlet)] = Vent { ease, pool_level }
+}
+
+pub spec fn Seepage.has_vent(self, outlet: Outlet, ease: F64, pool_level: F64) -> Bool {
+  identical(@vents[Int(outlet)], Vent { ease, pool_level })
+}
+
+pub spec fn Seepage.flows_as(self, other: Seepage) -> Bool {
+  identical(@heads, other.heads) and identical(@vents, other.vents)
 }
 
 pub fn Seepage.note_new_tunnel(edit self) { @solver = none }
@@ -45,6 +54,8 @@ pub fn Seepage.outflow(self, outlet: Outlet) -> F64 {
 
 // Works out the heads for the levels that were last set.
 pub fn Seepage.settle(edit self, ground: Sand) {
+  claim identical(@vents, old @vents)
+
   if @solver is none { @solver = @network(ground).solver() }
   if @solver is some(solver) { @heads = solver.heads_for(@inflows()) }
 }

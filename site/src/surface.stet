@@ -22,6 +22,7 @@ pub type Surface {
   pub readonly depths: List<F64>,
   pub readonly speeds: List<F64>,
 }
+  claim @land.size == columns and @depths.size == columns and @speeds.size == columns
 
 pub fn Surface.new(river_level: F64) -> Surface {
   land = List.filled_by(columns, column => first_height(F64(column) + 0.5))

@@ -5,7 +5,7 @@ import ./bags { Bags }
 import ./boil { Boil, cap_strength }
 import ./erosion
 import ./flood { Flood, FloodNumber, low_water }
-import ./layout { Outlet, cell_at }
+import ./layout { Outlet, cell_at, cell_count }
 import ./sand { Sand }
 import ./seepage { Seepage }
 import ./strata
@@ -66,6 +66,25 @@ pub fn Valley.new(seed: u16, number: FloodNumber) -> Valley {
 }
 
 pub fn Valley.step(edit self) {
+  spec is_turn = (old @steps + 1) % steps_per_turn == 0
+
+  claim @steps == old @steps + 1
+
+  // A capped outlet brings up no grain.
+  claim every outlet: Outlet {
+    if (old @bags).stacks[outlet.slot()] > 0 { gain(old @ground, @ground, outlet) == 0 }
+  }
+
+  // An open one brings up the grain in its throat just when the water there is pushing upward.
+  claim every outlet: Outlet {
+    gain(old @ground, @ground, outlet)
+      == (if is_turn and spouts(old self, @seepage.heads, outlet) { 1 } else { 0 })
+  }
+
+  // The sand is moved by the seepage's newest heads, and by no others.
+  claim is_scoured_by(old @ground, @ground, @seepage.heads)
+  claim is_carried_by(old @ground, @ground, @seepage.heads)
+
   @steps += 1
   @phase_seconds += step_seconds
   @move_river()
@@ -107,6 +126,8 @@ fn Valley.move_river(edit self) {
 }
 
 fn Valley.move_surface_water(edit self) {
+  claim identical(self, Valley { ..old self, surface: @surface, spilled: @spilled })
+
   @surface.set_river(@river_level)
   for outlet in Outlet.all {
     @surface.pour(outlet.column, @seepage.outflow(outlet) * catchment * step_seconds)
@@ -124,24 +145,94 @@ pub fn Valley.spill(self) -> F64 {
 }
 
 fn Valley.take_turn(edit self) {
+  claim every outlet: Outlet {
+    gain(old @ground, @ground, outlet)
+      == (if spouts(old self, @seepage.heads, outlet) { 1 } else { 0 })
+  }
+
+  claim is_scoured_by(old @ground, @ground, @seepage.heads)
+  claim is_carried_by(old @ground, @ground, @seepage.heads)
+  claim @steps == old @steps
+
+  @settle_seepage()
+  @work_outlets()
+  erosion.carry(edit @ground, @seepage.heads)
+  if erosion.scour(edit @ground, @seepage.heads, edit @rng) { @seepage.note_new_tunnel() }
+}
+
+fn Valley.settle_seepage(edit self) {
+  claim identical(self, Valley { ..old self, seepage: @seepage })
+  claim every outlet: Outlet {
+    (@seepage.outflow(outlet) > 0.0)
+      == (@is_running(outlet)
+        and @seepage.head_under(outlet) > @surface.level(outlet.column, @bags))
+  }
+
   @seepage.set_river(@river_level)
-  for outlet in Outlet.all {
+  for at, outlet in Outlet.all {
+    invariant every done: Outlet {
+      Int(done) >= at
+        or @seepage.has_vent(
+          done,
+          if @is_running(done) { crack_ease } else { 0.0 },
+          @surface.level(done.column, @bags),
+        )
+    }
+
     ease = if @is_running(outlet) { crack_ease } else { 0.0 }
     @seepage.set_outlet(outlet, ease, @surface.level(outlet.column, @bags))
   }
 
   @seepage.settle(@ground)
-  for outlet in Outlet.all { @work_outlet(outlet) }
-  erosion.carry(edit @ground, @seepage.heads)
-  if erosion.scour(edit @ground, @seepage.heads, edit @rng) { @seepage.note_new_tunnel() }
 }
 
 pub fn Valley.is_running(self, outlet: Outlet) -> Bool {
   @ground.has_burst(outlet) and @bags.cap(outlet) == 0
 }
 
+fn Valley.work_outlets(edit self) {
+  claim identical(self, Valley {
+    ..old self,
+    bags: @bags,
+    ground: @ground,
+    boils: @boils,
+    seepage: @seepage,
+  })
+
+  claim @seepage.flows_as(old @seepage)
+  claim is_only_cracked(old @ground, @ground)
+  claim every outlet: Outlet {
+    is_cast_up(old @ground, @ground, outlet, @seepage.outflow(outlet) > 0.0)
+  }
+
+  claim every cell in 0..cell_count {
+    @ground.carried[cell] == (old @ground).carried[cell]
+      or any outlet: Outlet { outlet.throat() == cell }
+  }
+
+  for outlet in Outlet.all { @work_outlet(outlet) }
+}
+
 // A running outlet brings up a grain, and a sealed one strains against its seal.
 fn Valley.work_outlet(edit self, outlet: Outlet) {
+  claim identical(self, Valley {
+    ..old self,
+    bags: @bags,
+    ground: @ground,
+    boils: @boils,
+    seepage: @seepage,
+  })
+
+  claim @seepage.flows_as(old @seepage)
+  claim is_only_cracked(old @ground, @ground)
+  claim every other: Outlet {
+    is_cast_up(old @ground, @ground, other, other == outlet and @seepage.outflow(outlet) > 0.0)
+  }
+
+  claim every cell in 0..cell_count {
+    @ground.carried[cell] == (old @ground).carried[cell] or outlet.throat() == cell
+  }
+
   has_cast = @seepage.outflow(outlet) > 0.0 and @ground.cast_up(outlet)
   @boils[Int(outlet)].count_grains(if has_cast { 1.0 } else { 0.0 }, turn_seconds)
 
@@ -161,4 +252,59 @@ pub fn Valley.uplift(self, outlet: Outlet) -> F64 {
 pub fn Valley.seal_strength(self, outlet: Outlet) -> F64 {
   clay = if @ground.has_burst(outlet) { 0.0 } else { @boils[Int(outlet)].strength }
   max(clay, cap_strength(@bags.cap(outlet)))
+}
+
+// The rest of this file defines the words that the claims use.
+
+spec fn gain(before: Sand, after: Sand, outlet: Outlet) -> Int {
+  after.heaps[Int(outlet)] - before.heaps[Int(outlet)]
+}
+
+spec fn spouts(before: Valley, heads: [F64], outlet: Outlet) -> Bool {
+  require heads.size == cell_count
+
+  before.ground.carried[outlet.throat()] is not none
+    and before.bags.stacks[outlet.slot()] == 0
+    and heads[outlet.throat()] > before.surface.level(outlet.column, before.bags)
+}
+
+// No cell closes or gets a grain back, and only those that a strong flow pulls lose any.
+spec fn is_scoured_by(before: Sand, after: Sand, heads: [F64]) -> Bool {
+  require heads.size == cell_count
+
+  identical(after.soil, before.soil) and every cell in 0..cell_count {
+    (before.reach[cell] is none or after.reach[cell] == before.reach[cell])
+      and after.missing[cell] >= before.missing[cell]
+      and (after.missing[cell] == before.missing[cell] or erosion.is_pulled(after, heads, cell))
+  }
+}
+
+// Each grain that was in the water has stayed, gone one cell downstream, or come up an outlet.
+spec fn is_carried_by(before: Sand, after: Sand, heads: [F64]) -> Bool {
+  require heads.size == cell_count
+
+  every cell in 0..cell_count {
+    if before.carried[cell] is some(grain) {
+      erosion.is_at_or_just_past(after, heads, grain, cell)
+        or any outlet: Outlet { outlet.throat() == cell and gain(before, after, outlet) == 1 }
+    }
+  }
+}
+
+// Cells may have opened, but none has closed or lost a grain.
+spec fn is_only_cracked(before: Sand, after: Sand) -> Bool {
+  identical(after.soil, before.soil)
+    and after.missing == before.missing
+    and every cell in 0..cell_count {
+      before.reach[cell] is none or after.reach[cell] == before.reach[cell]
+    }
+}
+
+spec fn is_cast_up(before: Sand, after: Sand, outlet: Outlet, is_rising: Bool) -> Bool {
+  if is_rising and before.carried[outlet.throat()] is not none {
+    return gain(before, after, outlet) == 1
+  }
+
+  gain(before, after, outlet) == 0
+    and after.carried[outlet.throat()] == before.carried[outlet.throat()]
 }
