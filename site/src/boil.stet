@@ -9,7 +9,13 @@ const endurance_seconds = 3.0
 // `strength` is the head that the unbroken clay can hold down. `strain` runs from 0.0 to 1.0, where
 // whatever seals the outlet gives way. `grain_rate` is in grains a second, averaged over the last
 // few.
-pub data Boil { outlet: Outlet, strength: F64, strain: F64 = 0.0, grain_rate: F64 = 0.0 }
+pub type Boil {
+  pub readonly outlet: Outlet,
+  pub readonly strength: F64,
+  pub readonly strain: F64 = 0.0,
+  pub readonly grain_rate: F64 = 0.0,
+}
+  claim @strength > 0.0 and 0.0 <= @strain < 1.0
 
 // The clay is thinner farther from the bank, so any of the weak spots may be the next to go.
 pub fn Boil.new(outlet: Outlet, edit rng: Rng) -> Boil {
@@ -23,6 +29,10 @@ pub fn cap_strength(bags_on_top: Stack) -> F64 {
 
 // Loads the seal with `head` for a while, and returns whether it gives way.
 pub fn Boil.bear(edit self, head: F64, limit: F64, seconds: F64) -> Bool {
+  proved require 0.0 <= seconds <= endurance_seconds
+  claim if result { head > limit }
+  claim identical(self, Boil { ..old self, strain: @strain })
+
   change = seconds / endurance_seconds
   @strain = max(@strain + (if head > limit { change } else { -change }), 0.0)
   if @strain < 1.0 { return false }
@@ -34,3 +44,14 @@ pub fn Boil.bear(edit self, head: F64, limit: F64, seconds: F64) -> Bool {
 pub fn Boil.count_grains(edit self, grains: F64, seconds: F64) {
   @grain_rate += (grains - @grain_rate * seconds) * 0.35
 }
+
+test "a seal gives way after three seconds of overload, and recovers in between" {
+  var boil = Boil { outlet: :toe, strength: 4.0 }
+  for _ in 0..9 { expect not boil.bear(4.0, 4.0, 0.75) }
+  for _ in 0..3 { expect not boil.bear(4.1, 4.0, 0.75) }
+  expect not boil.bear(3.0, 4.0, 0.75) and boil.strain == 0.5
+  expect not boil.bear(4.1, 4.0, 0.75)
+  expect boil.bear(4.1, 4.0, 0.75) and boil.strain == 0.0
+}
+
+expect cap_strength(0) == 0.0 and cap_strength(1) == 7.0 and cap_strength(6) == 9.5

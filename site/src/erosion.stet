@@ -20,11 +20,12 @@ pub fn scour(edit ground: Sand, heads: [F64], edit rng: Rng) -> Bool {
     (old ground.carried)[cell] is none or ground.carried[cell] == (old ground.carried)[cell]
   }
 
-  // No cell closes or gets a grain back.
+  // No cell closes or gets a grain back, and one only opens once it has lost them all.
   claim every cell in 0..cell_count { ground.missing[cell] >= (old ground.missing)[cell] }
 
   claim every cell in 0..cell_count {
-    (old ground.reach)[cell] is none or ground.reach[cell] == (old ground.reach)[cell]
+    ground.reach[cell] == (old ground.reach)[cell]
+      or ((old ground.reach)[cell] is none and ground.missing[cell] == sand.grains_per_cell)
   }
 
   // The seepage keeps its solver unless this reports a change.

@@ -50,6 +50,7 @@ pub type Valley {
   spilled: F64 = 0.0,
   rng: Rng,
 }
+  claim @boils.size == layout.outlet_count
 
 pub fn Valley.new(seed: u16, number: FloodNumber) -> Valley {
   var rng = random.new(seed)
@@ -84,6 +85,9 @@ pub fn Valley.step(edit self) {
   // The sand is moved by the seepage's newest heads, and by no others.
   claim is_scoured_by(old @ground, @ground, @seepage.heads)
   claim is_carried_by(old @ground, @ground, @seepage.heads)
+
+  // Nothing but too much pressure costs the player a bag, or cracks the clay.
+  claim are_seals_kept(old self, @bags, @ground, @seepage.heads)
 
   @steps += 1
   @phase_seconds += step_seconds
@@ -152,6 +156,7 @@ fn Valley.take_turn(edit self) {
 
   claim is_scoured_by(old @ground, @ground, @seepage.heads)
   claim is_carried_by(old @ground, @ground, @seepage.heads)
+  claim are_seals_kept(old self, @bags, @ground, @seepage.heads)
   claim @steps == old @steps
 
   @settle_seepage()
@@ -201,6 +206,7 @@ fn Valley.work_outlets(edit self) {
 
   claim @seepage.flows_as(old @seepage)
   claim is_only_cracked(old @ground, @ground)
+  claim are_seals_kept(old self, @bags, @ground, @seepage.heads)
   claim every outlet: Outlet {
     is_cast_up(old @ground, @ground, outlet, @seepage.outflow(outlet) > 0.0)
   }
@@ -210,7 +216,12 @@ fn Valley.work_outlets(edit self) {
       or any outlet: Outlet { outlet.throat() == cell }
   }
 
-  for outlet in Outlet.all { @work_outlet(outlet) }
+  for at, outlet in Outlet.all {
+    invariant every other: Outlet { Int(other) < at or is_sealed_alike(old self, self, other) }
+    invariant are_seals_kept(old self, @bags, @ground, @seepage.heads)
+
+    @work_outlet(outlet)
+  }
 }
 
 // A running outlet brings up a grain, and a sealed one strains against its seal.
@@ -232,6 +243,9 @@ fn Valley.work_outlet(edit self, outlet: Outlet) {
   claim every cell in 0..cell_count {
     @ground.carried[cell] == (old @ground).carried[cell] or outlet.throat() == cell
   }
+
+  claim are_seals_kept(old self, @bags, @ground, @seepage.heads)
+  claim every other: Outlet { other == outlet or is_sealed_alike(old self, self, other) }
 
   has_cast = @seepage.outflow(outlet) > 0.0 and @ground.cast_up(outlet)
   @boils[Int(outlet)].count_grains(if has_cast { 1.0 } else { 0.0 }, turn_seconds)
@@ -289,6 +303,43 @@ spec fn is_carried_by(before: Sand, after: Sand, heads: [F64]) -> Bool {
         or any outlet: Outlet { outlet.throat() == cell and gain(before, after, outlet) == 1 }
     }
   }
+}
+
+// The only stack that changes is an overloaded cap, which is torn whole and leaves its outlet open.
+// An outlet only opens if it's overloaded, or if a tunnel has dug out its throat.
+spec fn are_seals_kept(before: Valley, stock: Bags, ground: Sand, heads: [F64]) -> Bool {
+  require heads.size == cell_count
+
+  are_bags_kept = every slot, was in before.bags.stacks {
+    stock.stacks[slot] == was
+      or (stock.stacks[slot] == 0 and any outlet: Outlet {
+        outlet.slot() == slot and is_overloaded(before, heads, outlet) and ground.has_burst(outlet)
+      })
+  }
+
+  is_clay_kept = every outlet: Outlet {
+    if ground.has_burst(outlet) and not before.ground.has_burst(outlet) {
+      is_overloaded(before, heads, outlet)
+        or ground.missing[outlet.throat()] == sand.grains_per_cell
+    }
+  }
+
+  stock.pile == before.bags.pile and are_bags_kept and is_clay_kept
+}
+
+// The head, less the water that stands on the outlet, is too much for both its cap and its clay.
+spec fn is_overloaded(before: Valley, heads: [F64], outlet: Outlet) -> Bool {
+  require heads.size == cell_count
+
+  load = heads[outlet.throat()] - before.surface.depths[outlet.column]
+  load > cap_strength(before.bags.stacks[outlet.slot()])
+    and (before.ground.has_burst(outlet) or load > before.boils[Int(outlet)].strength)
+}
+
+spec fn is_sealed_alike(before: Valley, after: Valley, outlet: Outlet) -> Bool {
+  after.bags.cap(outlet) == before.bags.cap(outlet)
+    and after.ground.has_burst(outlet) == before.ground.has_burst(outlet)
+    and identical(after.boils[Int(outlet)], before.boils[Int(outlet)])
 }
 
 // Cells may have opened, but none has closed or lost a grain.

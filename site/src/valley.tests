@@ -115,3 +115,51 @@ fn is_pulled(valley: Valley, cell: layout.Cell) -> Bool {
   layout.neighbors(cell)
     .any(next => valley.ground.is_open(next) and heads[cell] - heads[next] >= grip)
 }
+
+// A flood at its crest, where the toe has burst, with a grain waiting in its throat.
+fn toe_with_a_grain() -> Valley {
+  var valley = Valley(1, 1), heads = List.filled(cell_count, 0.0)
+  valley.flood.seconds = 30.0
+  valley.ground.burst(:toe)
+  heads[Outlet.toe.throat() + 1] = 1.0
+  expect valley.ground.lift(Outlet.toe.throat() + 1, Outlet.toe.throat(), heads)
+  valley
+}
+
+fn run_turn(edit valley: Valley) {
+  for _ in 0..steps_per_turn { valley.step() }
+}
+
+test "a grain stays in its throat while the pool above it drains back into the ground" {
+  has_pool = each(false, true)
+  var valley = toe_with_a_grain()
+  if has_pool { valley.surface.pour(85, 30.0) }
+  run_turn(edit valley)
+  expect (valley.seepage.outflow(:toe) < 0.0) == has_pool
+  expect valley.ground.heaps == [if has_pool { 0 } else { 1 }, 0, 0, 0]
+}
+
+test "water that stands on a weak spot holds its clay down" {
+  has_pool = each(false, true)
+  var valley = Valley(1, 1)
+  valley.river_level = 10.0
+  if has_pool { valley.surface.pour(85, 8.0) }
+
+  // Only the ground takes its turns, so the pool stays where it is.
+  for _ in 0..59 { valley.take_turn() }
+  expect not valley.ground.has_burst(:toe)
+  for _ in 0..2 { valley.take_turn() }
+  expect valley.ground.has_burst(:toe) == not has_pool
+}
+
+test "a taller cap holds a higher river, and one that's blown off loses all of its bags" {
+  (bags_on_top, torn) = each((2, 2), (6, 0))
+  var valley = Valley(1, 1)
+  valley.river_level = 9.0
+  for outlet in Outlet.all {
+    for _ in 0..(if outlet is :toe { bags_on_top } else { 6 }) { valley.bags.lay(outlet.slot()) }
+  }
+
+  for _ in 0..61 { valley.take_turn() }
+  expect valley.bags.torn == torn and valley.is_running(:toe) == (torn > 0)
+}
