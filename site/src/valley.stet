@@ -69,7 +69,7 @@ pub fn Valley.new(seed: u16, number: FloodNumber) -> Valley {
 pub fn Valley.step(edit self) {
   spec is_turn = (old @steps + 1) % steps_per_turn == 0
 
-  claim @steps == old @steps + 1
+  claim @steps == old @steps + 1 and @flood.number == old @flood.number
 
   // A capped outlet brings up no grain.
   claim every outlet: Outlet {
@@ -88,6 +88,22 @@ pub fn Valley.step(edit self) {
 
   // Nothing but too much pressure costs the player a bag, or cracks the clay.
   claim are_seals_kept(old self, @bags, @ground, @seepage.heads)
+
+  // A flood is lost to a tunnel just when one has reached the river, and isn't held until it's
+  // over.
+  claim if old @phase is :flooding {
+    (@phase is :collapsing(:undermined)) == has_reached_river(@ground)
+      and (@phase is not :held or @flood.is_over())
+      and (@phase is not :flooding or not @flood.is_over())
+      and @phase is not :lost(_)
+  }
+
+  // Once it's decided, it stays decided.
+  claim match old @phase {
+    :flooding => true
+    :collapsing(failure) => @phase == :collapsing(failure) or @phase == :lost(failure)
+    else => @phase == old @phase
+  }
 
   @steps += 1
   @phase_seconds += step_seconds
@@ -110,6 +126,8 @@ fn Valley.next_phase(self) -> Phase? {
 }
 
 fn Valley.is_undermined(self) -> Bool {
+  claim result == has_reached_river(@ground)
+
   for column in 0..layout.riverbed_columns {
     for row in 0..thinnest_roof {
       if @ground.is_open(cell_at(column, row)) { return true }
@@ -157,7 +175,7 @@ fn Valley.take_turn(edit self) {
   claim is_scoured_by(old @ground, @ground, @seepage.heads)
   claim is_carried_by(old @ground, @ground, @seepage.heads)
   claim are_seals_kept(old self, @bags, @ground, @seepage.heads)
-  claim @steps == old @steps
+  claim @steps == old @steps and @phase == old @phase and identical(@flood, old @flood)
 
   @settle_seepage()
   @work_outlets()
@@ -269,6 +287,13 @@ pub fn Valley.seal_strength(self, outlet: Outlet) -> F64 {
 }
 
 // The rest of this file defines the words that the claims use.
+
+// Some open cell is under the riverbed, with at most two cells above it.
+spec fn has_reached_river(ground: Sand) -> Bool {
+  any column in 0..layout.riverbed_columns {
+    any cells_above in 0..=2 { ground.reach[cell_at(column, cells_above)] is not none }
+  }
+}
 
 spec fn gain(before: Sand, after: Sand, outlet: Outlet) -> Int {
   after.heaps[Int(outlet)] - before.heaps[Int(outlet)]

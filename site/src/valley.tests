@@ -163,3 +163,31 @@ test "a taller cap holds a higher river, and one that's blown off loses all of i
   for _ in 0..61 { valley.take_turn() }
   expect valley.bags.torn == torn and valley.is_running(:toe) == (torn > 0)
 }
+
+// Digs down from the toe, under the bank's keel to `column`, and then up to `row`.
+fn with_tunnel_to(column: Int, row: Int) -> Valley {
+  var path = List<layout.Cell>()
+  for depth in 0..6 { path.push(cell_at(85, depth)) }
+  for along in reverse column..=85 { path.push(cell_at(along, 6)) }
+  for depth in reverse row..6 { path.push(cell_at(column, depth)) }
+
+  var ground = Sand(List.filled(cell_count, :sand(0.1))), heads = List.filled(cell_count, 0.0)
+  for i, cell in path { heads[cell] = F64(i) }
+  ground.burst(:toe)
+  for tip in 1..path.size {
+    for _ in 0..3 {
+      expect ground.lift(path[tip], path[tip - 1], heads)
+      for i in reverse 1..tip { expect ground.drift(path[i], path[i - 1], heads) }
+      expect ground.cast_up(:toe)
+    }
+  }
+
+  Valley { ..Valley(1, 1), ground }
+}
+
+test "a tunnel brings the bank down once two cells are left between it and the riverbed above" {
+  (column, row, falls) = each((21, 2, true), (0, 2, true), (21, 3, false), (22, 0, false))
+  var valley = with_tunnel_to(column, row)
+  valley.step()
+  expect valley.phase == (if falls { :collapsing(:undermined) } else { :flooding })
+}
