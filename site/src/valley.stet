@@ -51,6 +51,8 @@ pub type Valley {
   rng: Rng,
 }
   claim @boils.size == layout.outlet_count
+  // The player is never told that the bank held while a tunnel runs through to the river.
+  claim not (@phase is :held and has_reached_river(@ground))
 
 pub fn Valley.new(seed: u16, number: FloodNumber) -> Valley {
   var rng = random.new(seed)
@@ -113,7 +115,11 @@ pub fn Valley.step(edit self) {
   if @next_phase() is some(phase) { @enter(phase) }
 }
 
-fn Valley.enter(edit self, phase: Phase) { (@phase, @phase_seconds) = (phase, 0.0) }
+fn Valley.enter(edit self, phase: Phase) {
+  proved require phase is not :held or not has_reached_river(@ground)
+
+  (@phase, @phase_seconds) = (phase, 0.0)
+}
 
 fn Valley.next_phase(self) -> Phase? {
   match @phase {
@@ -180,6 +186,9 @@ fn Valley.take_turn(edit self) {
   @settle_seepage()
   @work_outlets()
   erosion.carry(edit @ground, @seepage.heads)
+
+  // Even low water can wear away a tunnel's tip, which would undo a result that's been announced.
+  if @phase is :held { return }
   if erosion.scour(edit @ground, @seepage.heads, edit @rng) { @seepage.note_new_tunnel() }
 }
 

@@ -1,3 +1,5 @@
+import ./orders { Order }
+
 fn run_for(edit valley: Valley, seconds: Int) {
   for _ in 0..seconds * 60 { valley.step() }
 }
@@ -190,4 +192,23 @@ test "a tunnel brings the bank down once two cells are left between it and the r
   var valley = with_tunnel_to(column, row)
   valley.step()
   expect valley.phase == (if falls { :collapsing(:undermined) } else { :flooding })
+}
+
+// In this game the tunnel stops so near the river that even low water could pull at its tip.
+test "once the bank has held, its tunnel doesn't go on to the river in the night" {
+  set_time_limit(240s)
+  var valley = Valley(24, 1)
+  while valley.steps < 1068 { valley.step() }
+  for outlet in Outlet.all {
+    for _ in 0..3 { valley.bags.raise_ring(outlet) }
+  }
+
+  while valley.steps < 81 * 60 { valley.step() }
+  for outlet in Outlet.all { Order.clear(outlet).carry_out(edit valley.bags) }
+  run_flood(edit valley)
+  at_nightfall = copy valley.ground.missing
+
+  run_for(edit valley, 30)
+  expect valley.phase == :held and not valley.is_undermined()
+  expect valley.ground.missing == at_nightfall
 }
