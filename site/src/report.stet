@@ -43,6 +43,22 @@ pub data Report {
 
 pub fn Report.new(world: Valley) -> Report {
   claim result.missing == result.in_water + result.heaped
+  claim result.missing == world.ground.lifted
+  claim result.in_water == world.ground.carried.count(grain => grain is not none)
+  claim result.stock == world.bags
+  claim result.phase == world.phase and result.number == world.flood.number
+
+  // Each outlet has a card with its own heap. It says Capped only under a cap, and never says that
+  // a capped outlet is running.
+  claim result.boils.size == layout.outlet_count
+  claim every at, card in result.boils {
+    Int(card.outlet) == at and card.grains == world.ground.heaps[at]
+  }
+
+  claim every card in result.boils {
+    card.condition is :straining
+      or (card.condition is :capped) == (world.bags.stacks[card.outlet.slot()] > 0)
+  }
 
   Report {
     number: world.flood.number,

@@ -37,3 +37,47 @@ test "a close call is measured from the tunnel's tip to the riverbed" {
   run_until(edit world, now => now.ground.has_burst(:toe))
   expect close_call(world) == "The nearest tunnel stopped 12.60 m short of the river."
 }
+
+test "the advice follows a flood that's left alone, until a tunnel brings the bank down" {
+  set_time_limit(120s)
+  var world = Valley(1, 1)
+  expect news(world) == "The river is seeping under the bank. Watch the field for boils."
+
+  run_until(edit world, now => now.steps == 42 * 60)
+  expect news(world) == "That sand comes from a growing tunnel. Ring the boil to slow it."
+  expect Report(world).percent_passed == 51 and Report(world).river == "3.40 m"
+
+  run_until(edit world, now => now.phase is not :flooding)
+  expect news(world) == "A tunnel has reached the river. The bank is going!"
+  expect Report(world).crest == :fallen
+}
+
+test "a bank that's overtopped gets a warning first, and no tunnel is blamed" {
+  set_time_limit(120s)
+  var world = Valley(1, 3)
+  run_until(edit world, now => now.spill() > 1.0)
+  expect news(world) == "The river is coming over the top. Raise the crest!"
+
+  run_until(edit world, now => now.phase is not :flooding)
+  expect news(world) == "The river has cut through the crest. The bank is going!"
+
+  run_until(edit world, now => now.phase.is_night())
+  expect news(world) == "The farm is flooded. The river came over the top of the bank."
+}
+
+test "ringed boils run clear once their pools have risen, and stop as the river falls" {
+  set_time_limit(120s)
+  var world = Valley(1, 1)
+  for outlet in Outlet.all {
+    for _ in 0..4 { world.bags.raise_ring(outlet) }
+  }
+
+  run_until(edit world, now => now.steps == 39 * 60)
+  expect news(world) == "Clear water does little harm. Keep watching for sand."
+
+  run_until(edit world, now => now.steps == 78 * 60)
+  expect news(world) == "The river is going down."
+
+  run_until(edit world, now => now.phase.is_night())
+  expect news(world).starts_with("The bank held. The nearest tunnel stopped")
+}
