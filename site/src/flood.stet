@@ -43,3 +43,13 @@ expect Flood { number: 1 }.level() == 1.0
 expect Flood { number: 1, seconds: 10.0 }.level() == 9.0
 expect Flood { number: 3, seconds: 40.0 }.level() == 20.0
 expect Flood { number: 3, seconds: 99.0 }.level() == 1.0
+expect Flood { number: 1 }.crest() < Flood { number: 2 }.crest() < Flood { number: 3 }.crest()
+
+test "the forecast is the highest level that's still to come" {
+  number = each(1, 2, 3)
+  floods = List.filled_by(90, second => Flood { number, seconds: F64(second) })
+  for at, now in floods {
+    expect floods[at..].map(later => later.level()).max() == now.highest_to_come()
+    expect (now.trend() is :cresting) == (20 <= at < 68) and now.is_over() == (at >= 82)
+  }
+}

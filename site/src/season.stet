@@ -22,6 +22,9 @@ pub fn Season.advance(edit self, seconds: F64) {
 }
 
 pub fn Season.obey(edit self, order: Order) {
+  claim old @world.phase is :flooding or identical(self, old self)
+  claim identical(@world.ground, old @world.ground) and @world.bags.torn == old @world.bags.torn
+
   if @world.phase is :flooding { order.carry_out(edit @world.bags) }
 }
 
@@ -31,6 +34,11 @@ pub fn Season.is_dawn(self) -> Bool {
 
 // A flood that was lost comes again. After the last one is held, a new winter begins.
 pub fn Season.move_on(edit self, seed: u16) {
+  spec played = old @world.flood.number
+
+  claim @world.flood.number == (if old @world.phase is :held { played % 3 + 1 } else { played })
+  claim @world.phase is :flooding and @world.bags.pile == 36 and @world.ground.lifted == 0
+
   number = @world.flood.number
   @world =
     Valley(seed, if @world.phase is :held { FloodNumber.of(number + 1) else 1 } else { number })

@@ -32,3 +32,10 @@ test "a lost flood takes no more orders, and comes again at dawn" {
   season.move_on(9)
   expect season.world.flood.number == 2
 }
+
+test "the valley takes sixty steps a second, whatever the frame rate" {
+  frames = each(4, 25, 60, 144)
+  var season = Season()
+  for _ in 0..frames * 2 { season.advance(1.0 / F64(frames)) }
+  expect season.world.steps == 120
+}
