@@ -50,3 +50,40 @@ test "as much water leaves each cell as enters it" {
     expect (gained - lost).abs() < 1e-9
   }
 }
+
+// This one has its own figures for the ground, and takes in the riverbed and the inland edge too.
+test "the flows balance everywhere, for any river and pools" (
+  seed: u16,
+  river: u8,
+  pools: [u8?; 4],
+) {
+  set_time_limit(120s)
+  var ground = Sand(strata.lay_down(seed)), seepage = Seepage()
+  seepage.set_river(F64(river) / 10.0)
+  for outlet in Outlet.all {
+    pool = pools[Int(outlet)] else continue
+    ground.burst(outlet)
+    seepage.set_outlet(outlet, 1.1, F64(pool) / 10.0)
+  }
+
+  seepage.settle(ground)
+  for cell, head in seepage.heads {
+    (column, row) = (cell / 30, cell % 30)
+    var gained = layout.neighbors(cell).sum(
+      other => (seepage.heads[other] - head)
+        / (half_resistance(ground, cell) + half_resistance(ground, other))
+    )
+    if row == 0 and column < 22 { gained += F64(river) / 10.0 - head }
+    if column == 179 { gained -= head * 0.001 }
+    for outlet in Outlet.all {
+      if cell == outlet.throat() { gained -= seepage.outflow(outlet) }
+    }
+
+    expect gained.abs() < 1e-9
+  }
+}
+
+fn half_resistance(ground: Sand, cell: Cell) -> F64 {
+  if ground.is_open(cell) { return 0.5 / 600.0 }
+  if ground.soil[cell] is :clay { 50.0 } else { 0.5 }
+}

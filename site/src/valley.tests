@@ -212,3 +212,55 @@ test "once the bank has held, its tunnel doesn't go on to the river in the night
   expect valley.phase == :held and not valley.is_undermined()
   expect valley.ground.missing == at_nightfall
 }
+
+// Takes a turn, and compares its heads with those of a seepage that has no solver left from before.
+fn run_checked_turn(edit valley: Valley) {
+  for _ in 1..steps_per_turn { valley.step() }
+  before = copy valley
+  valley.step()
+
+  var fresh = Seepage()
+  fresh.set_river(valley.river_level)
+  for outlet in Outlet.all {
+    if before.ground.has_burst(outlet) and before.bags.cap(outlet) == 0 {
+      fresh.set_outlet(outlet, 1.1, before.surface.depths[outlet.column])
+    }
+  }
+
+  fresh.settle(before.ground)
+  expect valley.seepage.heads == fresh.heads
+}
+
+test "the heads keep up with each burst, cap, pool and new stretch of tunnel" {
+  set_time_limit(120s)
+  var valley = Valley(1, 1)
+  valley.flood.seconds = 15.0
+  while not valley.ground.has_burst(:toe) { run_checked_turn(edit valley) }
+
+  // Capping them at once leaves the open throats as the only change.
+  for outlet in Outlet.all { valley.bags.lay(outlet.slot()) }
+  for order in [Order.ring(:post), :take_back(28), :take_back(34), :lay(28)] {
+    order.carry_out(edit valley.bags)
+    for _ in 0..15 { run_checked_turn(edit valley) }
+  }
+
+  expect valley.ground.reach.count(steps => steps is not none) > 6
+}
+
+test "a pool gains two and a half times what its boil brings up" {
+  var valley = toe_with_a_grain()
+  for _ in 0..6 { valley.bags.raise_ring(:toe) }
+  var risen = 0.0
+  for _ in 0..120 {
+    valley.step()
+    risen += valley.seepage.outflow(:toe) / 60.0
+  }
+
+  expect risen > 1.0
+  expect (valley.surface.depths[layout.bank_toe..].sum() - risen * 2.5).abs() < 1e-9
+}
+
+test "each weak spot's strength differs from one ground to the next" {
+  (first, second) = (Valley(1, 1).boils, Valley(2, 1).boils)
+  for at in 0..4 { expect first[at].strength != second[at].strength }
+}
