@@ -133,6 +133,17 @@ test "a click moves a bag from the pile to a stack, and a shift-click takes it b
   expect color(tab, 112.5, 1.3).b > color(tab, 116.0, 1.3).b + 30
 }
 
+test "a right-click takes a bag back" {
+  set_time_limit(480s)
+  tab = open_valley()
+  tab.click("Ring the bank toe")
+
+  // That ring's right wall is in the middle of the picture, which is where this clicks.
+  tab.right_click(css("canvas"))
+  wait(400ms)
+  expect tab.texts(css("#bags strong, #bags small")) == ["35", "1 laid", "0 torn"]
+}
+
 fn is_lit(seen: Rgb) -> Bool { seen.r > 240 and seen.g > 150 }
 
 test "left alone, the bank falls, the farm floods, and the tunnel that did it is lit up" {
