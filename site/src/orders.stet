@@ -99,3 +99,10 @@ test "the Clear buttons between them reach every bag" (slots: List<Slot>) {
   for outlet in Outlet.all { Order.clear(outlet).carry_out(edit stock) }
   expect stock.pile == 36
 }
+
+test "an order is only offered if it would move a bag" {
+  var stock = Bags()
+  expect Order.ring(:toe).would_change(stock) and not Order.clear(:toe).would_change(stock)
+  for _ in 0..6 { stock.raise_ring(:toe) }
+  expect Order.clear(:toe).would_change(stock) and not Order.ring(:toe).would_change(stock)
+}

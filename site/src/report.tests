@@ -47,9 +47,13 @@ test "the advice follows a flood that's left alone, until a tunnel brings the ba
   expect news(world) == "That sand comes from a growing tunnel. Ring the boil to slow it."
   expect Report(world).percent_passed == 51 and Report(world).river == "3.40 m"
 
+  run_until(edit world, now => now.ground.reach[..24 * 30].any(steps => steps is not none))
+  expect close_call(world) == "The nearest tunnel stopped 0.20 m short of the river."
+
   run_until(edit world, now => now.phase is not :flooding)
   expect news(world) == "A tunnel has reached the river. The bank is going!"
   expect Report(world).crest == :fallen
+  expect close_call(world) == "A tunnel was already under the river."
 }
 
 test "a bank that's overtopped gets a warning first, and no tunnel is blamed" {
@@ -80,4 +84,20 @@ test "ringed boils run clear once their pools have risen, and stop as the river 
 
   run_until(edit world, now => now.phase.is_night())
   expect news(world).starts_with("The bank held. The nearest tunnel stopped")
+}
+
+test "as the last flood falls, the crest needs no bags, and then the winter is over" {
+  set_time_limit(120s)
+  var world = Valley(5, 3)
+  for _ in 0..2 { world.bags.lay(17) }
+  for index, courses in [6, 5, 4, 2] {
+    for _ in 0..courses { world.bags.raise_ring(Outlet.all[index]) }
+  }
+
+  run_until(edit world, now => now.steps == 78 * 60)
+  for _ in 0..2 { world.bags.take_back(17) }
+  expect Report(world).crest == :high_enough
+
+  run_until(edit world, now => now.phase.is_night())
+  expect news(world).starts_with("You held the winter's last flood.")
 }

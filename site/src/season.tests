@@ -39,3 +39,9 @@ test "the valley takes sixty steps a second, whatever the frame rate" {
   for _ in 0..frames * 2 { season.advance(1.0 / F64(frames)) }
   expect season.world.steps == 120
 }
+
+test "the next flood is on the ground that its seed gives" {
+  var season = Season()
+  season.move_on(9)
+  expect season.world.ground.soil == Valley(9, 1).ground.soil
+}

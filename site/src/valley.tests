@@ -264,3 +264,48 @@ test "each weak spot's strength differs from one ground to the next" {
   (first, second) = (Valley(1, 1).boils, Valley(2, 1).boils)
   for at in 0..4 { expect first[at].strength != second[at].strength }
 }
+
+test "a pool that's higher than the river drains back into the ground" {
+  var valley = Valley(1, 1)
+  valley.ground.burst(:toe)
+  for _ in 0..6 { valley.bags.raise_ring(:toe) }
+  for column in 81..90 { valley.surface.pour(column, 8.0) }
+  run_for(edit valley, 2)
+  expect valley.surface.depths[81..90].all(depth => depth < 7.9)
+}
+
+test "a cap on a boil that has already burst can be blown off too" {
+  var valley = toe_with_a_grain()
+  for outlet in Outlet.all { valley.bags.lay(outlet.slot()) }
+  run_for(edit valley, 2)
+  expect valley.bags.torn == 0 and valley.ground.heaps[0] == 0
+
+  run_for(edit valley, 2)
+  expect valley.is_running(:toe) and valley.ground.heaps[0] > 0
+}
+
+test "the crest bears some spill, then slumps while the river stays up, and then the river ebbs" {
+  set_time_limit(120s)
+  var valley = Valley(1, 3), spilled = 0.0
+  while valley.phase is :flooding {
+    expect spilled <= 25.0
+    valley.step()
+    spilled += valley.spill() / 60.0
+  }
+
+  expect spilled > 25.0 and valley.surface.land[52] == 18.0
+  run_for(edit valley, 13)
+  expect valley.surface.land[52] < 13.0 and valley.river_level == valley.flood.level()
+  run_for(edit valley, 35)
+  expect valley.phase == :lost(:overtopped) and valley.river_level == 1.0
+}
+
+test "the field drains, unless the farm is lost" {
+  (phase, drains) =
+    each((Phase.flooding, true), (Phase.held, true), (Phase.lost(:undermined), false))
+  var valley = Valley(1, 1)
+  valley.phase = phase
+  valley.surface.pour(170, 1.0)
+  run_for(edit valley, 2)
+  expect (valley.surface.depths[layout.yard_start..].sum() == 0.0) == drains
+}
