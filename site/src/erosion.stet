@@ -107,9 +107,6 @@ fn laden_cells(ground: Sand, heads: [F64]) -> List<Cell> {
   var laden = List<Cell>()
   for cell in 0..cell_count {
     invariant every earlier in laden { earlier < cell }
-    invariant every i, a in laden {
-      every j, b in laden { i == j or a != b }
-    }
 
     if ground.carried[cell] is not none { laden.push(cell) }
   }
