@@ -67,6 +67,23 @@ test "the river rises, and goes on rising after the GPU has been lost" {
   expect count_in(tab, (16, 6), (20, 18), is_red) > 0
 }
 
+fn is_rising(tab: BrowserTab) -> Bool {
+  before = tab.texts(css("#river strong"))
+  wait(1s)
+  tab.texts(css("#river strong")) != before
+}
+
+test "the flood goes on if the GPU was lost and found while the tab was hidden" {
+  set_time_limit(480s)
+  tab = open_valley()
+  wait(3s)
+  tab.hide()
+  tab.lose_gpu()
+  wait(20s)
+  tab.show()
+  expect is_rising(tab)
+}
+
 // How many cells in a box pass a test at their middles. It's for small things that move.
 fn count_in(tab: BrowserTab, low: (Int, Int), high: (Int, Int), passes: fn(Rgb) -> Bool) -> Int {
   var count = 0
