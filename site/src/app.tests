@@ -84,6 +84,23 @@ test "the flood goes on if the GPU was lost and found while the tab was hidden" 
   expect is_rising(tab)
 }
 
+test "the game outlives its GPU, whichever of a loss's moments the tab is in view for" {
+  set_time_limit(480s)
+  (sees_it_go, sees_it_return) = (each(true, false), each(true, false))
+  tab = open_valley()
+  tab.click("Ring the bank toe")
+  wait(3s)
+  for missing_for in [0s, 3s] {
+    if not sees_it_go { tab.hide() }
+    tab.lose_gpu(missing_for)
+    wait(1s)
+    if sees_it_return { tab.show() } else { tab.hide() }
+    wait(4s)
+    tab.show()
+    expect is_rising(tab) and figure(tab, "#bags strong") == 34
+  }
+}
+
 // How many cells in a box pass a test at their middles. It's for small things that move.
 fn count_in(tab: BrowserTab, low: (Int, Int), high: (Int, Int), passes: fn(Rgb) -> Bool) -> Int {
   var count = 0
