@@ -21,6 +21,10 @@ pub table Pace | label: Str | speed: F64 {
 
 var screen: HTMLCanvasElement? = none
 pub var has_gpu: Bool? = none
+
+// A hidden tab gets no frames, so a change in this may be the only sign that a GPU has been lost.
+var gpus_found = 0
+
 pub var latest: Report? = none
 pub var pace = Pace.normal
 var wants_next_flood = false
@@ -54,6 +58,7 @@ task find_gpu {
   loop {
     @has_gpu = await gpu.start()
     if @has_gpu == true {
+      @gpus_found += 1
       await gpu.lost()
       @has_gpu = none
     }
@@ -66,12 +71,13 @@ task find_gpu {
 task play {
   run while @screen is some(canvas)
 
-  var winter = Season(), picture: Scene? = none
+  var winter = Season(), picture: Scene? = none, gpus_used = 0
   var last_frame = await Window.next_frame()
   loop {
     now = await Window.next_frame()
     seconds = min((now - replace(edit last_frame, now)) / 1000.0, longest_frame_seconds)
-    if @has_gpu != true { picture = none } else if picture is none { picture = Scene() }
+    if @has_gpu != true { continue }
+    if replace(edit gpus_used, @gpus_found) != @gpus_found { picture = Scene() }
     if edit picture is some(shown) {
       advance(edit winter, edit shown, seconds)
       graphics.resize_to_display(canvas)
