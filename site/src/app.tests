@@ -132,6 +132,17 @@ test "seepage runs under the bank, and boils up at its toe with grains of sand" 
   expect is_green(color(tab, 121.5, 3.0)) and not is_green(color(tab, 85.5, 3.0))
 }
 
+test "a boil's heap is still there after the GPU has been lost" {
+  set_time_limit(480s)
+  tab = open_valley()
+  wait(24s)
+  tab.click("Pause")
+  tab.lose_gpu()
+  wait(8s)
+  draw(tab)
+  expect is_sand(color(tab, 87.2, 1.0))
+}
+
 fn point_at(tab: BrowserTab, x: F64, y: F64) {
   tab.point_at(css("canvas"), x * 5.0, (41.0 - y) * 5.0)
 }
