@@ -213,6 +213,32 @@ test "left alone, the bank falls, the farm floods, and the tunnel that did it is
   expect tab.texts(css("#river h2, #grains strong")) == ["Flood 1 of 3", "0"]
 }
 
+// Colors from all over the picture, except the buried sand, whose streaks start again.
+fn colors_above_sand(tab: BrowserTab) -> List<Rgb> {
+  List
+    .filled_by(45, k => F64(k * 4 + 1) + 0.5)
+    .flat_map(x => [-4.0, 1.0, 6.5, 30.0].map(y => color(tab, x, y)))
+}
+
+test "a paused picture is the same after the GPU has been lost, by day or by night" {
+  set_time_limit(900s)
+  is_night = each(false, true)
+  tab = open_valley()
+  tab.click("Ring the fence post")
+  tab.click("Hurry")
+  wait(if is_night { 24s } else { 7s })
+  tab.click("Pause")
+  wait(1s)
+  expect tab.is_visible("Try again") == is_night
+  draw(tab)
+  before = colors_above_sand(tab)
+
+  tab.lose_gpu()
+  wait(8s)
+  draw(tab)
+  expect colors_above_sand(tab) == before
+}
+
 fn figure(tab: BrowserTab, selector: Str) -> Int {
   tab.texts(css(selector))
     .sum(text => text.cut(' ').0.to_int() else panic("it starts with a number"))
