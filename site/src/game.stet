@@ -77,8 +77,9 @@ task play {
     now = await Window.next_frame()
     seconds = min((now - replace(edit last_frame, now)) / 1000.0, longest_frame_seconds)
     if @has_gpu != true { continue }
-    if replace(edit gpus_used, @gpus_found) != @gpus_found { picture = Scene() }
+    if picture is none { picture = Scene() }
     if edit picture is some(shown) {
+      if replace(edit gpus_used, @gpus_found) != @gpus_found { shown.move_to_new_gpu() }
       advance(edit winter, edit shown, seconds)
       graphics.resize_to_display(canvas)
       shown.draw(canvas, winter.world, if winter.world.phase is :flooding { @aim } else { none })

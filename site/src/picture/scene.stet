@@ -20,7 +20,7 @@ import ./water
 // How fast the light travels along the tunnels, in cells a second.
 const light_speed = 14
 
-// All that's only for show. It's on the GPU, and is made afresh if the browser takes that away.
+// All that's only for show. Of these, just `survey` and `currents` are kept on the GPU.
 pub type Scene {
   survey: Survey,
   currents: Currents,
@@ -38,6 +38,8 @@ pub fn Scene.new() -> Scene {
 
 // A scene for the next valley, whose sky goes on from this one's.
 pub fn Scene.next_morning(self) -> Scene { Scene { ..Scene(), time: @time, night: @night } }
+
+pub fn Scene.move_to_new_gpu(edit self) { (@survey, @currents) = (Survey(), Currents()) }
 
 // Bags fly in real time, so that they can be laid while the flood is paused.
 pub fn Scene.toss_bags(edit self, world: Valley, real_seconds: F32) {
