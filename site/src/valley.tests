@@ -166,6 +166,21 @@ test "a taller cap holds a higher river, and one that's blown off loses all of i
   expect valley.bags.torn == torn and valley.is_running(:toe) == (torn > 0)
 }
 
+test "a cap that's holding under a pool isn't blown off for being made taller" {
+  set_time_limit(120s)
+  var valley = Valley(1, 1)
+  for index, courses in [4, 4, 3, 2] {
+    for _ in 0..courses { valley.bags.raise_ring(Outlet.all[index]) }
+  }
+
+  run_for(edit valley, 35)
+  for _ in 0..4 {
+    valley.bags.lay(Outlet.toe.slot())
+    run_for(edit valley, 6)
+    expect valley.bags.torn == 0
+  }
+}
+
 // Digs down from the toe, under the bank's keel to `column`, and then up to `row`.
 fn with_tunnel_to(column: Int, row: Int) -> Valley {
   var path = List<layout.Cell>()
