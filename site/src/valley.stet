@@ -362,11 +362,18 @@ spec fn are_seals_kept(before: Valley, stock: Bags, ground: Sand, heads: [F64]) 
 }
 
 // The head, less the water that stands on the outlet, is too much for both its cap and its clay.
+// A cap also has the help of the whole pool that it stands in.
 spec fn is_overloaded(before: Valley, heads: [F64], outlet: Outlet) -> Bool {
   require heads.size == cell_count
 
   load = heads[outlet.throat()] - before.surface.depths[outlet.column]
-  load > cap_strength(before.bags.stacks[outlet.slot()])
+  cap = before.bags.stacks[outlet.slot()]
+  outweighs_pool = every column in outlet.column - 4..=outlet.column + 4 {
+    heads[outlet.throat()] - before.surface.depths[column] > cap_strength(cap)
+  }
+
+  load > cap_strength(cap)
+    and (cap == 0 or outweighs_pool)
     and (before.ground.has_burst(outlet) or load > before.boils[Int(outlet)].strength)
 }
 

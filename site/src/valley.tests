@@ -181,6 +181,29 @@ test "a cap that's holding under a pool isn't blown off for being made taller" {
   }
 }
 
+// The ground takes no turn in these steps, so they're quick, and nothing bursts or wears away.
+fn step_above_ground(edit valley: Valley) {
+  valley.steps = 0
+  valley.step()
+}
+
+test "each bag on a cap lets it bear more, whatever the pool that it stands in" {
+  set_time_limit(120s)
+  (outlet, courses, share_full) = (each(Outlet.toe, Outlet.stump), each(0..7), each(0.4, 1.0))
+  var valley = Valley(1, 1)
+  for _ in 0..courses { valley.bags.raise_ring(outlet) }
+  for column in outlet.column - 4..=outlet.column + 4 {
+    valley.surface.pour(column, F64(courses) * 1.75 * share_full)
+  }
+
+  for _ in 0..6 {
+    to_spare = valley.seal_strength(outlet) - valley.uplift(outlet)
+    valley.bags.lay(outlet.slot())
+    for _ in 0..300 { step_above_ground(edit valley) }
+    expect valley.seal_strength(outlet) - valley.uplift(outlet) > to_spare
+  }
+}
+
 // Digs down from the toe, under the bank's keel to `column`, and then up to `row`.
 fn with_tunnel_to(column: Int, row: Int) -> Valley {
   var path = List<layout.Cell>()
