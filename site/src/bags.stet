@@ -8,6 +8,9 @@ pub const bag_height = 1.75
 // A ring's walls stand this many slots from its outlet.
 pub const ring_radius = 2
 
+// The pool between those walls runs this many columns each way from the outlet.
+pub const pool_radius = 4
+
 pub type Stack = Int where 0 <= it <= tallest_stack
 
 pub type Bags { pub readonly pile: Int, pub readonly stacks: List<Stack>, pub readonly torn: Int }

@@ -1,6 +1,6 @@
 // The land and the water on top of it. The river, the pools and a flood over the bank are all one
 // sheet of shallow water, which runs from each column to its neighbors.
-import ./bags { Bags, bag_height }
+import ./bags { Bags, bag_height, pool_radius }
 import ./layout { Column, Outlet, columns, crest_height }
 
 const gravity = 30.0
@@ -88,7 +88,7 @@ pub fn Surface.flow(edit self, bags: Bags) {
 // The ground round a weak spot is sodden already, so a tight ring fills where a wide one wouldn't.
 pub fn Surface.drain(edit self) {
   for column in layout.bank_toe..columns {
-    if Outlet.all.all(outlet => (outlet.column - column).abs() > 4) {
+    if Outlet.all.all(outlet => (outlet.column - column).abs() > pool_radius) {
       @pour(column, -drainage * step_seconds)
     }
   }

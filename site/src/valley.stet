@@ -1,7 +1,7 @@
 // The whole simulation: a river, a bank, the ground under it, and the player's bags. It needs no
 // GPU.
 import random { Rng }
-import ./bags { Bags }
+import ./bags { Bags, pool_radius }
 import ./boil { Boil, cap_strength }
 import ./erosion
 import ./flood { Flood, FloodNumber, low_water }
@@ -246,6 +246,9 @@ fn Valley.work_outlets(edit self) {
   for at, outlet in Outlet.all {
     invariant every other: Outlet { Int(other) < at or is_sealed_alike(old self, self, other) }
     invariant are_seals_kept(old self, @bags, @ground, @seepage.heads)
+    invariant every other: Outlet {
+      is_cast_up(old @ground, @ground, other, Int(other) < at and @seepage.outflow(other) > 0.0)
+    }
 
     @work_outlet(outlet)
   }
@@ -285,9 +288,23 @@ fn Valley.work_outlet(edit self, outlet: Outlet) {
   }
 }
 
-// The head under an outlet, less the water that stands on it and helps to hold it down.
+// The head under an outlet, less the water that stands on it and helps to hold it down. A cap's
+// bags weigh more than the water whose place they take, so there it's the pool's full depth that
+// counts.
 pub fn Valley.uplift(self, outlet: Outlet) -> F64 {
-  @seepage.head_under(outlet) - @surface.depths[outlet.column]
+  claim if result > @seal_strength(outlet) { is_overloaded(self, @seepage.heads, outlet) }
+
+  radius = if @bags.cap(outlet) == 0 { 0 } else { pool_radius }
+  var least = F64.infinity()
+  for column in outlet.column - radius..=outlet.column + radius {
+    invariant least.is_nan() or every done in outlet.column - radius..column {
+      least <= @seepage.head_under(outlet) - @surface.depths[done]
+    }
+
+    least = min(least, @seepage.head_under(outlet) - @surface.depths[column])
+  }
+
+  least
 }
 
 pub fn Valley.seal_strength(self, outlet: Outlet) -> F64 {
