@@ -85,6 +85,15 @@ test "the second flood tops the bank, unless there's a bag on the crest" {
   expect valley.phase == (if has_bag { :held } else { :collapsing(:overtopped) })
 }
 
+test "the last flood tops a crest that has only one bag on it" {
+  set_time_limit(120s)
+  var valley = Valley(5, 3)
+  build_rings(edit valley)
+  valley.bags.lay(17)
+  run_flood(edit valley)
+  expect valley.phase == :collapsing(:overtopped)
+}
+
 // The last flood is meant to be hard, so this one plan doesn't hold it on every ground.
 test "the last flood can be held" {
   set_time_limit(120s)
