@@ -196,6 +196,19 @@ fn step_above_ground(edit valley: Valley) {
   valley.step()
 }
 
+test "a crest that's left alone is cut just when the flood is higher than its tallest stack" {
+  set_time_limit(240s)
+  (number, stacks) = (each(1, 2, 3), [each(0..3), each(0..3), each(0..3)])
+  var valley = Valley(1, number)
+  for at, height in stacks {
+    for _ in 0..height { valley.bags.lay(16 + at) }
+  }
+
+  while valley.phase is :flooding { step_above_ground(edit valley) }
+  is_too_low = stacks.all(height => 18.0 + F64(height) * 1.75 < valley.flood.crest())
+  expect valley.phase == (if is_too_low { :collapsing(:overtopped) } else { :held })
+}
+
 test "each bag on a cap lets it bear more, whatever the pool that it stands in" {
   set_time_limit(120s)
   (outlet, courses, share_full) = (each(Outlet.toe, Outlet.stump), each(0..7), each(0.4, 1.0))
