@@ -124,7 +124,7 @@ fn news(world: Valley) -> Text {
 
 fn advice(world: Valley) -> Text {
   conditions = Outlet.all.map(outlet => condition_of(world, outlet))
-  if world.spill() > 0.05 { return "The river is coming over the top. Raise the crest!" }
+  if world.is_spilling() { return "The river is coming over the top. Raise the crest!" }
   if crest_of(world) is :too_low {
     return "This flood will be higher than the bank. Raise the crest."
   }

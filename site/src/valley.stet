@@ -25,8 +25,10 @@ const catchment = 2.5
 // The riverbed caves in to a tunnel that has fewer rows of sand than this above it.
 const thinnest_roof = 3
 
-// The amount of water that can run over the crest before it cuts the bank away.
+// The amount of water that can run over the crest before it cuts the bank away. Even a trickle does
+// that in the end, and sooner than a flood's crest passes.
 const most_spill = 25.0
+const longest_spill_seconds = 40.0
 const collapse_seconds = 14.0
 
 pub type Failure = undermined | overtopped
@@ -48,6 +50,7 @@ pub type Valley {
   pub readonly phase_seconds: F64 = 0.0,
   pub readonly steps: Int = 0,
   spilled: F64 = 0.0,
+  spill_seconds: F64 = 0.0,
   rng: Rng,
 }
   claim @boils.size == layout.outlet_count
@@ -124,7 +127,8 @@ fn Valley.enter(edit self, phase: Phase) {
 fn Valley.next_phase(self) -> Phase? {
   match @phase {
     :flooding if @is_undermined() => :collapsing(:undermined)
-    :flooding if @spilled > most_spill => :collapsing(:overtopped)
+    :flooding if @spilled > most_spill or @spill_seconds > longest_spill_seconds =>
+      :collapsing(:overtopped)
     :flooding if @flood.is_over() => :held
     :collapsing(failure) if @phase_seconds > collapse_seconds => :lost(failure)
     else => none
@@ -154,7 +158,12 @@ fn Valley.move_river(edit self) {
 }
 
 fn Valley.move_surface_water(edit self) {
-  claim identical(self, Valley { ..old self, surface: @surface, spilled: @spilled })
+  claim identical(self, Valley {
+    ..old self,
+    surface: @surface,
+    spilled: @spilled,
+    spill_seconds: @spill_seconds,
+  })
 
   @surface.set_river(@river_level)
   for outlet in Outlet.all {
@@ -165,12 +174,15 @@ fn Valley.move_surface_water(edit self) {
   @surface.flow(@bags)
   if @phase is :flooding | :held { @surface.drain() }
   @spilled += @spill() * step_seconds
+  if @is_spilling() { @spill_seconds += step_seconds }
 }
 
 // How much water is running down the dry side of the bank each second.
 pub fn Valley.spill(self) -> F64 {
   @surface.depths[layout.crest_end] * @surface.speeds[layout.crest_end]
 }
+
+pub fn Valley.is_spilling(self) -> Bool { @spill() > 0.05 }
 
 fn Valley.take_turn(edit self) {
   claim every outlet: Outlet {
