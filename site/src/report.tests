@@ -69,6 +69,15 @@ test "a bank that's overtopped gets a warning first, and no tunnel is blamed" {
   expect news(world) == "The farm is flooded. The river came over the top of the bank."
 }
 
+test "the farm isn't called flooded while a ring keeps the river out of its yard" {
+  set_time_limit(120s)
+  var world = Valley(3, 1)
+  for _ in 0..6 { world.bags.raise_ring(:stump) }
+  run_until(edit world, now => now.phase.is_night())
+  expect world.surface.depths[layout.yard_start..].sum() == 0.0
+  expect news(world) == "The bank has fallen. This is the tunnel that brought it down."
+}
+
 test "ringed boils run clear once their pools have risen, and stop as the river falls" {
   set_time_limit(120s)
   var world = Valley(1, 1)
