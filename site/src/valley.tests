@@ -1,4 +1,5 @@
 import ./orders { Order }
+import ./report { Report }
 
 fn run_for(edit valley: Valley, seconds: Int) {
   for _ in 0..seconds * 60 { valley.step() }
@@ -207,6 +208,27 @@ test "a crest that's left alone is cut just when the flood is higher than its ta
   while valley.phase is :flooding { step_above_ground(edit valley) }
   is_too_low = stacks.all(height => 18.0 + F64(height) * 1.75 < valley.flood.crest())
   expect valley.phase == (if is_too_low { :collapsing(:overtopped) } else { :held })
+}
+
+test "all night after a fall, the page calls the farm flooded when it is, and not while it's dry" {
+  set_time_limit(240s)
+  (failure, falls_at) = (each(Failure.undermined, Failure.overtopped), each(10.0, 40.0, 80.0))
+  var valley = Valley(1, 1)
+  for _ in 0..each(0, 3, 6) { valley.bags.raise_ring(:stump) }
+  while valley.flood.seconds < falls_at { step_above_ground(edit valley) }
+  valley.enter(:collapsing(failure))
+  while not valley.phase.is_night() { step_above_ground(edit valley) }
+
+  for _ in 0..30 {
+    at_house = valley.surface.depths[172]
+    if Report(valley).news.starts_with("The farm is flooded.") {
+      expect at_house > 0.0
+    } else {
+      expect at_house < 1.0
+    }
+
+    for _ in 0..60 { step_above_ground(edit valley) }
+  }
 }
 
 test "each bag on a cap lets it bear more, whatever the pool that it stands in" {
