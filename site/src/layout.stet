@@ -86,3 +86,4 @@ pub const bank_toe = 78
 
 // The field ends where the farmyard begins.
 pub const yard_start = 147
+pub const house_column = 172

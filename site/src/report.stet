@@ -9,6 +9,9 @@ const meters_per_cell = 0.2
 // A boil that brings up fewer grains than this each second looks clear.
 const muddy_rate = 0.8
 
+// Less water than this at the house is only a puddle.
+const flooded_depth = 0.25
+
 pub table Condition | label: Str {
   quiet             | "Quiet"
   straining         | "About to burst"
@@ -114,12 +117,21 @@ fn news(world: Valley) -> Text {
     :flooding => advice(world)
     :collapsing(:undermined) => "A tunnel has reached the river. The bank is going!"
     :collapsing(:overtopped) => "The river has cut through the crest. The bank is going!"
-    :lost(:undermined) => "The farm is flooded. This is the tunnel that brought the bank down."
-    :lost(:overtopped) => "The farm is flooded. The river came over the top of the bank."
+    :lost(:undermined) if is_farm_flooded(world) =>
+      "The farm is flooded. This is the tunnel that brought the bank down."
+    :lost(:overtopped) if is_farm_flooded(world) =>
+      "The farm is flooded. The river came over the top of the bank."
+    :lost(:undermined) => "The bank has fallen. This is the tunnel that brought it down."
+    :lost(:overtopped) => "The bank has fallen. The river came over the top of it."
     :held if world.flood.number == flood_count =>
       "You held the winter's last flood. {close_call(world)}"
     :held => "The bank held. {close_call(world)}"
   }
+}
+
+// A tall ring can keep the river out of the yard for a while, and a low river may never get there.
+fn is_farm_flooded(world: Valley) -> Bool {
+  world.surface.depths[layout.house_column] > flooded_depth
 }
 
 fn advice(world: Valley) -> Text {

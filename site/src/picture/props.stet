@@ -27,7 +27,7 @@ pub fn draw(edit pass: RenderPass, stage: Stage, world: Valley) {
 
 fn on_the_farm(world: Valley, stage: Stage) -> List<Prop> {
   List.filled_by(3, number => sheep(world, stage, F32(number))) + [
-    Prop { drawing: :house, at: vec2(172, 0.6) },
+    Prop { drawing: :house, at: vec2(F32(layout.house_column), 0.6) },
     Prop { drawing: :fence, at: vec2(middle_of(:post) + 1.5, 0.3) },
     Prop { drawing: :molehill, at: vec2(middle_of(:molehill), 0) },
     Prop { drawing: :stump, at: vec2(middle_of(:stump) + 2, 0.2) },
