@@ -20,6 +20,21 @@ test "the report follows a boil from its first strain until it's capped" {
   expect condition_of(world, :toe) == :capped
 }
 
+test "a boil whose straining cap has been taken off isn't about to burst" {
+  var world = Valley(1, 1)
+  for outlet in Outlet.all[1..] {
+    for _ in 0..6 { world.bags.lay(outlet.slot()) }
+  }
+
+  run_until(edit world, now => now.ground.has_burst(:toe))
+  world.bags.lay(Outlet.toe.slot())
+  run_until(edit world, now => now.boils[0].strain > 0.8)
+
+  world.bags.take_back(Outlet.toe.slot())
+  run_until(edit world, now => now.seepage.outflow(:toe) > 0.0)
+  expect condition_of(world, :toe) is :clear | :muddy
+}
+
 test "the last flood needs two bags on the crest, one on top of the other" {
   var world = Valley(1, 3)
   world.bags.lay(16)
