@@ -63,6 +63,13 @@ pub fn Report.new(world: Valley) -> Report {
       or (card.condition is :capped) == (world.bags.stacks[card.outlet.slot()] > 0)
   }
 
+  // A card warns of a burst just when the outlet has a cap or whole clay, and that's under strain.
+  claim every at, card in result.boils {
+    (card.condition is :straining)
+      == (world.boils[at].strain > 0.0
+        and (world.bags.stacks[card.outlet.slot()] > 0 or not world.ground.has_burst(card.outlet)))
+  }
+
   Report {
     number: world.flood.number,
     phase: world.phase,
