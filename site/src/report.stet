@@ -113,7 +113,7 @@ fn boil_report(world: Valley, outlet: Outlet) -> BoilReport {
 
 fn condition_of(world: Valley, outlet: Outlet) -> Condition {
   boil = world.boils[Int(outlet)]
-  if boil.strain > 0.0 { return :straining }
+  if world.strain(outlet) > 0.0 { return :straining }
   if world.bags.cap(outlet) > 0 { return :capped }
   if world.seepage.outflow(outlet) < 0.05 { return :quiet }
   if boil.grain_rate > muddy_rate { :muddy } else { :clear }

@@ -319,6 +319,12 @@ pub fn Valley.uplift(self, outlet: Outlet) -> F64 {
   least
 }
 
+// A running outlet has no seal to strain, though a cap that's put straight back takes up where the
+// last one left off.
+pub fn Valley.strain(self, outlet: Outlet) -> F64 {
+  if @is_running(outlet) { 0.0 } else { @boils[Int(outlet)].strain }
+}
+
 pub fn Valley.seal_strength(self, outlet: Outlet) -> F64 {
   clay = if @ground.has_burst(outlet) { 0.0 } else { @boils[Int(outlet)].strength }
   max(clay, cap_strength(@bags.cap(outlet)))

@@ -16,7 +16,7 @@ pub fn Spring.new(world: Valley, outlet: Outlet, heap: F32) -> Spring {
   Spring {
     x: staging.middle_of(outlet),
     filled: share_filled(world, outlet),
-    strain: F32(boil.strain),
+    strain: F32(world.strain(outlet)),
     flow: F32(max(world.seepage.outflow(outlet), 0.0)),
     mud: saturate(F32(boil.grain_rate) / 4),
     heap,
@@ -28,7 +28,7 @@ fn share_filled(world: Valley, outlet: Outlet) -> F32 {
   if world.ground.has_burst(outlet) { return 1 }
 
   load = F32(world.uplift(outlet) / world.seal_strength(outlet))
-  saturate(load) * 0.7 + F32(world.boils[Int(outlet)].strain) * 0.25
+  saturate(load) * 0.7 + F32(world.strain(outlet)) * 0.25
 }
 
 fn Spring.quad(self) -> Quad {
