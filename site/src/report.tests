@@ -84,6 +84,24 @@ test "a bank that's overtopped gets a warning first, and no tunnel is blamed" {
   expect news(world) == "The farm is flooded. The river came over the top of the bank."
 }
 
+test "the advice doesn't flicker while a ringed boil is on the edge of running clear" {
+  set_time_limit(120s)
+  var world = Valley(9, 1), said = "", said_at = 0
+  for index, courses in [6, 5, 4, 2] {
+    for _ in 0..courses { world.bags.raise_ring(Outlet.all[index]) }
+  }
+
+  while world.phase is :flooding {
+    world.step()
+    if news(world) == said { continue }
+    if news(world).starts_with("Clear water") and said.starts_with("That sand") {
+      expect world.steps - said_at >= 60
+    }
+
+    (said, said_at) = (news(world), world.steps)
+  }
+}
+
 test "the farm isn't called flooded while a ring keeps the river out of its yard" {
   set_time_limit(120s)
   var world = Valley(3, 1)
