@@ -102,6 +102,37 @@ test "the advice doesn't flicker while a ringed boil is on the edge of running c
   }
 }
 
+table urgency(condition: Condition) -> Int {
+  :quiet or :capped => 0
+  :clear            => 1
+  :muddy            => 2
+  :straining        => 3
+}
+
+// The advice follows the most urgent card.
+test "left alone, a card that gets more urgent doesn't calm down again within two seconds" {
+  set_time_limit(240s)
+  var world = Valley(each(2, 5, 9), 1), last = [0; 4], alarms = List<(Outlet, Int, Int)>()
+  courses = each(0, 2, 4)
+  for outlet in Outlet.all {
+    for _ in 0..courses { world.bags.raise_ring(outlet) }
+  }
+
+  while world.phase is :flooding {
+    world.step()
+    now = Outlet.all.map(outlet => urgency(condition_of(world, outlet)))
+    for at, outlet in Outlet.all {
+      if now[at] > replace(edit last[at], now[at]) { alarms.push((outlet, now[at], world.steps)) }
+    }
+
+    for (outlet, level, raised_at) in alarms {
+      expect now[Int(outlet)] >= level or world.steps - raised_at >= 120
+    }
+  }
+
+  expect alarms.size >= 4
+}
+
 test "the farm isn't called flooded while a ring keeps the river out of its yard" {
   set_time_limit(120s)
   var world = Valley(3, 1)
