@@ -6,9 +6,6 @@ import ./valley { Phase, Valley }
 
 const meters_per_cell = 0.2
 
-// A boil that brings up fewer grains than this each second looks clear.
-const muddy_rate = 0.8
-
 // Less water than this at the house is only a puddle.
 const flooded_depth = 0.25
 
@@ -63,10 +60,11 @@ pub fn Report.new(world: Valley) -> Report {
       or (card.condition is :capped) == (world.bags.stacks[card.outlet.slot()] > 0)
   }
 
-  // A card warns of a burst just when the outlet has a cap or whole clay, and that's under strain.
+  // A card warns of a burst just when the outlet has a cap or whole clay, and that's under strain
+  // or has just been overloaded.
   claim every at, card in result.boils {
     (card.condition is :straining)
-      == (world.boils[at].strain > 0.0
+      == ((world.boils[at].strain > 0.0 or world.boils[at].signs.overload > 0.0)
         and (world.bags.stacks[card.outlet.slot()] > 0 or not world.ground.has_burst(card.outlet)))
   }
 
@@ -113,10 +111,13 @@ fn boil_report(world: Valley, outlet: Outlet) -> BoilReport {
 
 fn condition_of(world: Valley, outlet: Outlet) -> Condition {
   boil = world.boils[Int(outlet)]
-  if world.strain(outlet) > 0.0 { return :straining }
-  if world.bags.cap(outlet) > 0 { return :capped }
-  if world.seepage.outflow(outlet) < 0.05 { return :quiet }
-  if boil.grain_rate > muddy_rate { :muddy } else { :clear }
+  if world.is_running(outlet) {
+    if boil.signs.sand > 0.0 { return :muddy }
+    return if boil.signs.flow > 0.0 { :clear } else { :quiet }
+  }
+
+  if boil.strain > 0.0 or boil.signs.overload > 0.0 { return :straining }
+  if world.bags.cap(outlet) > 0 { :capped } else { :quiet }
 }
 
 fn news(world: Valley) -> Text {

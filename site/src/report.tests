@@ -142,17 +142,17 @@ test "the farm isn't called flooded while a ring keeps the river out of its yard
   expect news(world) == "The bank has fallen. This is the tunnel that brought it down."
 }
 
-test "ringed boils run clear once their pools have risen, and stop as the river falls" {
+test "ringed boils run clear for a spell once their pools have risen, and stop as the river falls" {
   set_time_limit(120s)
   var world = Valley(1, 1)
   for outlet in Outlet.all {
     for _ in 0..4 { world.bags.raise_ring(outlet) }
   }
 
-  run_until(edit world, now => now.steps == 39 * 60)
+  run_until(edit world, now => now.steps == 40 * 60)
   expect news(world) == "Clear water does little harm. Keep watching for sand."
 
-  run_until(edit world, now => now.steps == 78 * 60)
+  run_until(edit world, now => now.steps == 79 * 60)
   expect news(world) == "The river is going down."
 
   run_until(edit world, now => now.phase.is_night())
