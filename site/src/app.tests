@@ -189,6 +189,17 @@ test "a right-click takes a bag back" {
   expect tab.texts(css("#bags strong, #bags small")) == ["35", "1 laid", "0 torn"]
 }
 
+test "the keyboard can build a tight ring, which no button does" {
+  set_time_limit(480s)
+  tab = open_valley()
+  tab.press("tab")
+  for key in ["left", "left", "enter", "right", "right", "enter"] { tab.press(key) }
+  wait(1s)
+  draw(tab)
+  expect figure(tab, "#bags strong") == 34
+  expect is_bag(color(tab, 82.5, 1.2)) and is_bag(color(tab, 88.5, 1.2))
+}
+
 fn is_lit(seen: Rgb) -> Bool { seen.r > 240 and seen.g > 150 }
 
 test "left alone, the bank falls, the farm floods, and the tunnel that did it is lit up" {
