@@ -200,6 +200,29 @@ test "the keyboard can build a tight ring, which no button does" {
   expect is_bag(color(tab, 82.5, 1.2)) and is_bag(color(tab, 88.5, 1.2))
 }
 
+test "the keyboard lays a bag in every place that takes one, and takes each back" {
+  set_time_limit(480s)
+  tab = open_valley()
+  tab.click("Pause")
+  tab.focus(css("canvas"))
+  for _ in 0..12 { tab.press("left") }
+  for _ in 0..26 {
+    for key in ["enter", "right"] { tab.press(key) }
+  }
+
+  wait(400ms)
+  expect tab.texts(css(".posts p"))[1..] == ["Capped", "Capped", "Capped", "Capped"]
+  expect figure(tab, "#bags strong") == 10 and tab.texts(css("#crest small")) == ["3.95 m"]
+
+  // Only one bag is taken from each place, so none is left only if they were all different.
+  for _ in 0..26 {
+    for key in ["backspace", "left"] { tab.press(key) }
+  }
+
+  wait(400ms)
+  expect figure(tab, "#bags strong") == 36
+}
+
 fn is_lit(seen: Rgb) -> Bool { seen.r > 240 and seen.g > 150 }
 
 test "left alone, the bank falls, the farm floods, and the tunnel that did it is lit up" {
