@@ -4,6 +4,7 @@
 html, body { height: 100%; overflow: hidden; background: #0b1420; }
 main { color: #f6efe0; font-variant-numeric: tabular-nums; user-select: none; }
 canvas { position: fixed; inset: 0; width: 100%; height: 100%; touch-action: none; }
+canvas:focus-visible { outline-offset: -3px; }
 main > .alert { position: fixed; margin: 1rem; }
 
 h1, h2, p { margin: 0; }
@@ -25,6 +26,8 @@ header::before {
   background: radial-gradient(58vw 30vh at top left, #0b2440d0, #0b244000);
 }
 .story { display: grid; justify-items: start; gap: 0.3rem; text-shadow: 0 1px 6px #0b1420; }
+#keys { display: none; }
+canvas:focus-visible ~ header #keys { display: block; }
 .story p { font-size: clamp(0.9rem, 1.25vw, 1.2rem); }
 .figures { display: flex; gap: 0.4rem; }
 .figures section { min-width: 6rem; }

@@ -200,6 +200,19 @@ test "the keyboard can build a tight ring, which no button does" {
   expect is_bag(color(tab, 82.5, 1.2)) and is_bag(color(tab, 88.5, 1.2))
 }
 
+test "the chosen place still shows when the pile is empty" {
+  set_time_limit(480s)
+  tab = open_valley()
+  for name in ["bank toe", "fence post", "molehill"] {
+    for _ in 0..6 { tab.click("Ring the {name}") }
+  }
+
+  tab.press_in(css("canvas"), "right")
+  wait(1s)
+  draw(tab)
+  expect color(tab, 85.5, 1.0).r < color(tab, 103.5, 1.0).r - 40
+}
+
 test "the keyboard lays a bag in every place that takes one, and takes each back" {
   set_time_limit(480s)
   tab = open_valley()

@@ -3,7 +3,7 @@
 import browser
 import gpu
 import graphics
-import ./layout { Slot }
+import ./layout { Outlet, Slot }
 import ./orders { Order }
 import ./picture/scene { Scene }
 import ./picture/staging
@@ -29,7 +29,7 @@ pub var latest: Report? = none
 pub var pace = Pace.normal
 var wants_next_flood = false
 
-// The slot under the pointer.
+// The slot that the pointer or the arrow keys have chosen.
 var aim: Slot? = none
 
 // The valley belongs to the task that plays it, so the player's orders wait here for its next
@@ -51,6 +51,23 @@ fn press(event: PointerEvent) {
   point(event)
   slot = @aim else return
   give(if event.shift or event.button == 2 { :take_back(slot) } else { :lay(slot) })
+}
+
+fn press_key(event: KeyEvent) {
+  if event.ctrl or event.alt or event.meta { return }
+  match event.key {
+    "ArrowLeft" => move_aim(-1)
+    "ArrowRight" => move_aim(1)
+    "Enter" | " " => give(:lay(@aim else return))
+    "Backspace" | "Delete" => give(:take_back(@aim else return))
+    else => return
+  }
+
+  event.prevent_default()
+}
+
+fn move_aim(step: Int) {
+  @aim = if @aim is some(slot) { orders.next_slot(slot, step) } else { Outlet.toe.slot() }
 }
 
 // A browser may take its GPU away, as after a long sleep, and then have none for a while.
@@ -109,12 +126,15 @@ fn advance(edit winter: Season, edit picture: Scene, real_seconds: F64) {
 
 pub view Screen() {
   <canvas
-    role="img"
+    role="application"
+    tabindex="0"
     aria-label="A cross-section of a river, an earthen bank and a farm, with sand buried beneath them."
+    aria-describedby="keys"
     on.mount={@screen = element}
     on.pointerdown={press(event)}
     on.pointermove={point(event)}
     on.pointerleave={@aim = none}
+    on.keydown={press_key(event)}
     on.contextmenu={event.prevent_default()}
   ></canvas>
 }

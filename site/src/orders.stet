@@ -89,6 +89,17 @@ pub fn slot_at(x: F32) -> Slot? {
   if bags.is_level(slot) { slot } else { none }
 }
 
+// The nearest slot to one side where bags can stand. At either end, that's `from` itself.
+pub fn next_slot(from: Slot, step: Int) -> Slot {
+  var slot = from
+  loop {
+    slot = Slot.of(slot + step) else return from
+    if bags.is_level(slot) { return slot }
+  }
+}
+
+expect next_slot(18, 1) == 26 and next_slot(26, -1) == 18 and next_slot(27, 1) == 28
+expect next_slot(16, -1) == 16 and next_slot(48, 1) == 48
 expect slot_at(78) == 26 and slot_at(80.9) == 26 and slot_at(81) == 27
 expect slot_at(each(-1.0, 10.0, 70.0, 170.0, 999.0)) is none
 

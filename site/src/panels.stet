@@ -14,6 +14,8 @@ pub view Heading(now: Report) {
         <small>"Click the field or the crest to lay a bag. Right-click takes one back."</small>
       }
       <Controls now={now}/>
+      // This comes and goes with the focus, so it's last, where it can't move a button.
+      <small id="keys">"← and → choose a place, Enter lays a bag, and Backspace takes it back."</small>
     </div>
     <Figures now={now}/>
   </header>

@@ -99,8 +99,11 @@ pub fn Sacks.near_sacks(self, world: Valley, aim: Slot?) -> List<Sack> {
     for course in 0..world.bags.stacks[slot] - arriving { sacks.push(stacked(world, slot, course)) }
   }
 
-  if aim is some(slot) and world.bags.can_lay(slot) {
-    sacks.push(Sack { ..stacked(world, slot, world.bags.stacks[slot]), shade: 1.5, alpha: 0.35 })
+  // The ghost is dark where no bag can go, so that the arrow keys don't lose their place.
+  if aim is some(slot) {
+    next = stacked(world, slot, world.bags.stacks[slot])
+    (pale, dark) = (Sack { ..next, shade: 1.5, alpha: 0.35 }, Sack { ..next, shade: 0, alpha: 0.8 })
+    sacks.push(if world.bags.can_lay(slot) { pale } else { dark })
   }
 
   sacks + @tosses.map(toss => toss.sack(world))
