@@ -15,7 +15,9 @@ pub view Heading(now: Report) {
       }
       <Controls now={now}/>
       // This comes and goes with the focus, so it's last, where it can't move a button.
-      <small id="keys">"← and → choose a place, Enter lays a bag, and Backspace takes it back."</small>
+      <small id="keys">
+        "← and → choose a place, Enter lays a bag, and Backspace takes it back."
+      </small>
     </div>
     <Figures now={now}/>
   </header>

@@ -290,7 +290,11 @@ fn Valley.work_outlet(edit self, outlet: Outlet) {
   claim every other: Outlet { other == outlet or is_sealed_alike(old self, self, other) }
 
   has_cast = @seepage.outflow(outlet) > 0.0 and @ground.cast_up(outlet)
-  @boils[Int(outlet)].watch(if has_cast { 1.0 } else { 0.0 }, @seepage.outflow(outlet), turn_seconds)
+  @boils[Int(outlet)].watch(
+    if has_cast { 1.0 } else { 0.0 },
+    @seepage.outflow(outlet),
+    turn_seconds,
+  )
 
   load = if @is_running(outlet) { 0.0 } else { @uplift(outlet) }
   if @boils[Int(outlet)].bear(load, @seal_strength(outlet), turn_seconds) {
