@@ -191,6 +191,36 @@ test "a cap that's holding under a pool isn't blown off for being made taller" {
   }
 }
 
+fn lay_stack(edit valley: Valley, slot: layout.Slot, height: Int) {
+  for _ in 0..height { valley.bags.lay(slot) }
+}
+
+// Ground 1 after 30 seconds, with walls right beside the toe, and the next two weak spots capped.
+fn toe_between_walls(height: Int) -> Valley {
+  var valley = Valley(1, 1)
+  for slot in [27, 29] { lay_stack(edit valley, slot, height) }
+  for outlet in [Outlet.post, :molehill] { lay_stack(edit valley, outlet.slot(), 6) }
+  run_for(edit valley, 30)
+  valley
+}
+
+test "a cap of any height holds in a tight ring where one bag does" {
+  set_time_limit(240s)
+  var valley = toe_between_walls(each(3, 4))
+  lay_stack(edit valley, Outlet.toe.slot(), each(1..=6))
+  run_flood(edit valley)
+  expect valley.bags.torn == 0 and valley.phase == :held
+}
+
+test "without that ring, a cap of one or two bags is blown off" {
+  set_time_limit(120s)
+  height = each(1, 2)
+  var valley = toe_between_walls(0)
+  lay_stack(edit valley, Outlet.toe.slot(), height)
+  run_for(edit valley, 6)
+  expect valley.bags.torn == height and valley.is_running(:toe)
+}
+
 // The ground takes no turn in these steps, so they're quick, and nothing bursts or wears away.
 fn step_above_ground(edit valley: Valley) {
   valley.steps = 0
