@@ -334,6 +334,13 @@ pub fn Valley.seal_strength(self, outlet: Outlet) -> F64 {
   max(clay, cap_strength(@bags.cap(outlet)))
 }
 
+// Another bag on a cap never lets it bear less, even once that bag has pushed water off it.
+pub proof fn another_bag_never_weakens(before: Valley, after: Valley, outlet: Outlet) {
+  require has_one_more_bag(before, after, outlet)
+  claim after.seal_strength(outlet) >= before.seal_strength(outlet)
+  claim not (after.uplift(outlet) > before.uplift(outlet))
+}
+
 // The rest of this file defines the words that the claims use.
 
 // Some open cell is under the riverbed, with at most two cells above it.
@@ -414,6 +421,31 @@ spec fn is_overloaded(before: Valley, heads: [F64], outlet: Outlet) -> Bool {
   load > cap_strength(cap)
     and (cap == 0 or outweighs_pool)
     and (before.ground.has_burst(outlet) or load > before.boils[Int(outlet)].strength)
+}
+
+// The cap is one bag taller, and nothing within two places of it is lower than it was. The only
+// water that may have gone is what lay on the cap, no higher than what's on each side of it.
+spec fn has_one_more_bag(before: Valley, after: Valley, outlet: Outlet) -> Bool {
+  is_laid = every slot, was in before.bags.stacks {
+    after.bags.stacks[slot] == was + (if slot == outlet.slot() { 1 } else { 0 })
+  }
+
+  is_only_displaced = every column in outlet.column - 7..=outlet.column + 7 {
+    was = top(before, column)
+    lay_still = was <= top(before, column - 3) and was <= top(before, column + 3)
+    top(after, column) >= was
+      and (after.surface.depths[column] >= before.surface.depths[column]
+        or (column / 3 == outlet.slot() and lay_still))
+  }
+
+  is_laid
+    and is_only_displaced
+    and identical(after, Valley { ..before, bags: after.bags, surface: after.surface })
+}
+
+// How high a column's bags and water stand above the land.
+spec fn top(world: Valley, column: layout.Column) -> F64 {
+  F64(world.bags.stacks[column / 3]) * 1.75 + world.surface.depths[column]
 }
 
 spec fn is_sealed_alike(before: Valley, after: Valley, outlet: Outlet) -> Bool {

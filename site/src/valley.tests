@@ -1,3 +1,4 @@
+import ./bags { Stack }
 import ./orders { Order }
 import ./report { Report }
 
@@ -271,11 +272,80 @@ test "each bag on a cap lets it bear more, whatever the pool that it stands in" 
   }
 
   for _ in 0..6 {
-    to_spare = valley.seal_strength(outlet) - valley.uplift(outlet)
+    before = to_spare(valley, outlet)
     valley.bags.lay(outlet.slot())
     for _ in 0..300 { step_above_ground(edit valley) }
-    expect valley.seal_strength(outlet) - valley.uplift(outlet) > to_spare
+    expect to_spare(valley, outlet) > before
   }
+}
+
+// A pool is either left by the outlet's own boil, or fed by another boil on one side.
+type Water = left_behind(depth: Stack) | fed_from_bank | fed_from_farm
+
+fn let_water_run(edit valley: Valley, outlet: Outlet, water: Water, seconds: Int) {
+  for _ in 0..seconds * 60 {
+    match water {
+      :left_behind(_) => {}
+      :fed_from_bank => valley.surface.pour(outlet.column - 7, 0.3)
+      :fed_from_farm => valley.surface.pour(outlet.column + 7, 0.3)
+    }
+
+    step_above_ground(edit valley)
+  }
+}
+
+fn to_spare(valley: Valley, outlet: Outlet) -> F64 {
+  valley.seal_strength(outlet) - valley.uplift(outlet)
+}
+
+// `walls` has the stacks from two places before the outlet to three after it, leaving out the cap.
+// A wide pool drains by itself, so each cap is compared with a twin that didn't get the last bag.
+fn expect_each_bag_helps(outlet: Outlet, walls: [Stack; 5], water: Water) {
+  var valley = Valley(1, 1)
+  for at, offset in [-2, -1, 1, 2, 3] { lay_stack(edit valley, outlet.slot() + offset, walls[at]) }
+  if water is :left_behind(depth) {
+    for _ in 0..120 {
+      valley.surface.pour(outlet.column, F64(depth) * 1.75 * 9.0 / 120.0)
+      step_above_ground(edit valley)
+    }
+  }
+
+  let_water_run(edit valley, outlet, water, 10)
+  for _ in 0..6 {
+    var twin = copy valley
+    valley.bags.lay(outlet.slot())
+    for _ in 0..5 {
+      expect to_spare(valley, outlet) >= to_spare(twin, outlet)
+      let_water_run(edit valley, outlet, water, 1)
+      let_water_run(edit twin, outlet, water, 1)
+    }
+  }
+}
+
+test "no bag weakens a cap, in a ring that's tight, wide, lopsided, stepped or missing" {
+  set_time_limit(240s)
+  walls: [Stack; 5] = each(
+    [0, 3, 3, 0, 0],
+    [0, 6, 6, 0, 0],
+    [4, 0, 0, 0, 4],
+    [0, 5, 2, 0, 0],
+    [0, 4, 0, 4, 0],
+    [0, 4, 2, 4, 0],
+    [5, 1, 3, 5, 0],
+    [0, 0, 1, 0, 3],
+    [0, 0, 0, 0, 0],
+  )
+  water = each(Water.left_behind(1), :left_behind(6), :fed_from_bank, :fed_from_farm)
+  expect_each_bag_helps(:toe, walls, water)
+}
+
+test "no bag weakens a cap, whatever is round it" (
+  outlet: Outlet,
+  walls: [Stack; 5],
+  water: Water,
+) {
+  set_time_limit(240s)
+  expect_each_bag_helps(outlet, walls, water)
 }
 
 // Digs down from the toe, under the bank's keel to `column`, and then up to `row`.
