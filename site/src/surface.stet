@@ -57,6 +57,44 @@ pub fn Surface.level(self, column: Column, bags: Bags) -> F64 {
   @bed(column, bags) + @depths[column]
 }
 
+// The depth of water that helps to hold an outlet's seal down. Bare clay has what stands on it, and
+// a cap has the deepest part of the pool that it stands in.
+pub fn Surface.pool_depth(self, outlet: Outlet, bags: Bags) -> F64 {
+  spec first = outlet.column - pool_radius
+  spec last = outlet.column + pool_radius
+
+  claim if bags.cap(outlet) == 0 { identical(result, @depths[outlet.column]) }
+  claim if bags.cap(outlet) > 0 and not result.is_nan() {
+    (every column in first..=last { result >= @full_depth(column, bags) })
+      and (any column in first..=last { result == @full_depth(column, bags) })
+  }
+
+  if bags.cap(outlet) == 0 { return @depths[outlet.column] }
+
+  var deepest = @full_depth(outlet.column, bags)
+  for column in outlet.column - pool_radius..=outlet.column + pool_radius {
+    invariant deepest.is_nan() or every done in first..column { deepest >= @full_depth(done, bags) }
+    invariant deepest.is_nan() or any at in first..=last { deepest == @full_depth(at, bags) }
+
+    deepest = max(deepest, @full_depth(column, bags))
+  }
+
+  deepest
+}
+
+// Bags count as the water whose place they take, but only as high as there are bags or water on
+// both sides of them. Above that, the water would have run off.
+pub fn Surface.full_depth(self, column: Column, bags: Bags) -> F64 {
+  (left, right) = (column - layout.slot_width, column + layout.slot_width)
+  brim = min(@height(left, bags), @height(right, bags))
+  max(@depths[column], min(@height(column, bags), brim))
+}
+
+// The height of the bags and the water together, above the land.
+fn Surface.height(self, column: Column, bags: Bags) -> F64 {
+  F64(bags.stacks[column / layout.slot_width]) * bag_height + @depths[column]
+}
+
 // The river comes in at the left edge, and the rest of it follows.
 pub fn Surface.set_river(edit self, level: F64) { @depths[0] = max(level - @land[0], 0.0) }
 

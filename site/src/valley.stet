@@ -1,7 +1,7 @@
 // The whole simulation: a river, a bank, the ground under it, and the player's bags. It needs no
 // GPU.
 import random { Rng }
-import ./bags { Bags, pool_radius }
+import ./bags { Bags }
 import ./boil { Boil, cap_strength }
 import ./erosion
 import ./flood { Flood, FloodNumber, low_water }
@@ -262,6 +262,9 @@ fn Valley.work_outlets(edit self) {
       is_cast_up(old @ground, @ground, other, Int(other) < at and @seepage.outflow(other) > 0.0)
     }
 
+    // A cap that's torn elsewhere is too far away to change this one's pool.
+    prove outweighs_pool(@seepage.head_under(outlet), @surface, @bags, outlet)
+      == outweighs_pool(@seepage.head_under(outlet), @surface, old @bags, outlet)
     @work_outlet(outlet)
   }
 }
@@ -304,23 +307,21 @@ fn Valley.work_outlet(edit self, outlet: Outlet) {
   }
 }
 
-// The head under an outlet, less the water that stands on it and helps to hold it down. A cap's
-// bags weigh more than the water whose place they take, so there it's the pool's full depth that
-// counts.
+// The head under an outlet, less the water that helps to hold it down.
 pub fn Valley.uplift(self, outlet: Outlet) -> F64 {
   claim if result > @seal_strength(outlet) { is_overloaded(self, @seepage.heads, outlet) }
 
-  radius = if @bags.cap(outlet) == 0 { 0 } else { pool_radius }
-  var least = F64.infinity()
-  for column in outlet.column - radius..=outlet.column + radius {
-    invariant least.is_nan() or every done in outlet.column - radius..column {
-      least <= @seepage.head_under(outlet) - @surface.depths[done]
+  (head, depth) = (@seepage.head_under(outlet), @surface.pool_depth(outlet, @bags))
+  prove every column in outlet.column - 4..=outlet.column + 4 {
+    if @bags.cap(outlet) > 0 and head - depth > 0.0 {
+      head - @surface.full_depth(column, @bags) >= head - depth
     }
-
-    least = min(least, @seepage.head_under(outlet) - @surface.depths[column])
+  } by {
+    deeper_leaves_less(head, @surface.full_depth(column, @bags), depth)
   }
 
-  least
+  proof deeper_leaves_less(head, @surface.depths[outlet.column], depth)
+  head - depth
 }
 
 // A running outlet has no seal to strain, though a cap that's put straight back takes up where the
@@ -339,6 +340,34 @@ pub proof fn another_bag_never_weakens(before: Valley, after: Valley, outlet: Ou
   require has_one_more_bag(before, after, outlet)
   claim after.seal_strength(outlet) >= before.seal_strength(outlet)
   claim not (after.uplift(outlet) > before.uplift(outlet))
+
+  prove every column in outlet.column - 4..=outlet.column + 4 {
+    after.surface.full_depth(column, after.bags) >= before.surface.full_depth(column, before.bags)
+  } by {
+    keeps_full_depth(before, after, outlet, column)
+  }
+
+  spec was = before.surface.pool_depth(outlet, before.bags)
+  spec now = after.surface.pool_depth(outlet, after.bags)
+  prove not (now < was)
+  deeper_leaves_less(before.seepage.head_under(outlet), was, now)
+}
+
+proof fn keeps_full_depth(before: Valley, after: Valley, outlet: Outlet, column: layout.Column) {
+  require has_one_more_bag(before, after, outlet), (column - outlet.column).abs() <= 4
+  claim after.surface.full_depth(column, after.bags)
+    >= before.surface.full_depth(column, before.bags)
+
+  prove top(after, column - 3) >= top(before, column - 3)
+  prove top(after, column + 3) >= top(before, column + 3)
+  prove top(after, column) >= top(before, column)
+  prove top(before, column) >= before.surface.depths[column]
+  prove top(after, column) >= after.surface.depths[column]
+}
+
+proof fn deeper_leaves_less(head: F64, shallow: F64, deep: F64) {
+  claim if shallow <= deep and head - deep > 0.0 { head - shallow >= head - deep }
+  claim if not (deep < shallow) { not (head - deep > head - shallow) }
 }
 
 // The rest of this file defines the words that the claims use.
@@ -414,13 +443,17 @@ spec fn is_overloaded(before: Valley, heads: [F64], outlet: Outlet) -> Bool {
 
   load = heads[outlet.throat()] - before.surface.depths[outlet.column]
   cap = before.bags.stacks[outlet.slot()]
-  outweighs_pool = every column in outlet.column - 4..=outlet.column + 4 {
-    heads[outlet.throat()] - before.surface.depths[column] > cap_strength(cap)
-  }
-
   load > cap_strength(cap)
-    and (cap == 0 or outweighs_pool)
+    and (cap == 0 or outweighs_pool(heads[outlet.throat()], before.surface, before.bags, outlet))
     and (before.ground.has_burst(outlet) or load > before.boils[Int(outlet)].strength)
+}
+
+spec fn outweighs_pool(head: F64, water: Surface, stock: Bags, outlet: Outlet) -> Bool {
+  opaque
+
+  every column in outlet.column - 4..=outlet.column + 4 {
+    head - water.full_depth(column, stock) > cap_strength(stock.stacks[outlet.slot()])
+  }
 }
 
 // The cap is one bag taller, and nothing within two places of it is lower than it was. The only
@@ -449,7 +482,11 @@ spec fn top(world: Valley, column: layout.Column) -> F64 {
 }
 
 spec fn is_sealed_alike(before: Valley, after: Valley, outlet: Outlet) -> Bool {
-  after.bags.cap(outlet) == before.bags.cap(outlet)
+  are_bags_alike = every slot in outlet.slot() - 2..=outlet.slot() + 2 {
+    after.bags.stacks[slot] == before.bags.stacks[slot]
+  }
+
+  are_bags_alike
     and after.ground.has_burst(outlet) == before.ground.has_burst(outlet)
     and identical(after.boils[Int(outlet)], before.boils[Int(outlet)])
 }
