@@ -53,6 +53,15 @@ test "a close call is measured from the tunnel's tip to the riverbed" {
   expect close_call(world) == "The nearest tunnel stopped 12.60 m short of the river."
 }
 
+test "after a win, the page gives the straight line from the nearest hollow to the riverbed" {
+  set_time_limit(240s)
+  (seed, courses, meters) = each((19, 0, "2.13"), (36, 0, "0.80"), (44, 2, "4.53"), (59, 2, "0.72"))
+  var world = Valley(u16(seed), 1)
+  for _ in 0..courses { world.bags.raise_ring(:toe) }
+  run_until(edit world, now => now.phase is not :flooding)
+  expect news(world) == "The bank held. The nearest tunnel stopped {meters} m short of the river."
+}
+
 test "the advice follows a flood that's left alone, until a tunnel brings the bank down" {
   set_time_limit(120s)
   var world = Valley(1, 1)
