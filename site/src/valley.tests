@@ -349,11 +349,23 @@ test "no bag weakens a cap, whatever is round it" (
 }
 
 // Digs down from the toe, under the bank's keel to `column`, and then up to `row`.
-fn with_tunnel_to(column: Int, row: Int) -> Valley {
-  var path = List<layout.Cell>()
-  for depth in 0..6 { path.push(cell_at(85, depth)) }
-  for along in reverse column..=85 { path.push(cell_at(along, 6)) }
-  for depth in reverse row..6 { path.push(cell_at(column, depth)) }
+fn with_tunnel_to(column: Int, row: Int) -> Valley { with_tunnel([(85, 6), (column, row)]) }
+
+// Digs from the toe toward the river as far as each bend's column, and then up or down to its row.
+fn with_tunnel(bends: [(Int, Int)]) -> Valley {
+  var path = List<layout.Cell>(), column = 85, row = 0
+  path.push(Outlet.toe.throat())
+  for bend in bends {
+    while (column, row) != bend {
+      if column > bend.0 {
+        column -= 1
+      } else {
+        row += if row < bend.1 { 1 } else { -1 }
+      }
+
+      path.push(cell_at(column, row))
+    }
+  }
 
   var ground = Sand(List.filled(cell_count, :sand(0.1))), heads = List.filled(cell_count, 0.0)
   for i, cell in path { heads[cell] = F64(i) }
@@ -374,6 +386,54 @@ test "a tunnel brings the bank down once two cells are left between it and the r
   var valley = with_tunnel_to(column, row)
   valley.step()
   expect valley.phase == (if falls { :collapsing(:undermined) } else { :flooding })
+}
+
+// Tries every line from a corner of a hollow cell to a point on the riverbed, which is 22 cells
+// long.
+fn meters_from_river(ground: Sand) -> F64 {
+  var least = F64.infinity()
+  for cell in 0..cell_count {
+    if not ground.is_open(cell) { continue }
+    for (right, down) in [(0, 0), (0, 1), (1, 0), (1, 1)] {
+      (x, y) = (cell / 30 + right, cell % 30 + down)
+      for bed in 0..=22 { least = min(least, F64(x - bed).hypot(F64(y)) / 5.0) }
+    }
+  }
+
+  least
+}
+
+// The flood ends in this step, before the ground can take a turn.
+fn end_flood(edit valley: Valley) {
+  valley.flood.seconds = 82.0
+  step_above_ground(edit valley)
+}
+
+fn expect_true_ending(take valley: Valley) {
+  meters = meters_from_river(valley.ground)
+  end_flood(edit valley)
+  if valley.phase is :held {
+    expect Report(valley).news
+      == "The bank held. The nearest tunnel stopped {meters.to_fixed(2)} m short of the river."
+  }
+}
+
+test "a flood's ending is true to a tunnel that stops anywhere near the riverbed's end" {
+  set_time_limit(120s)
+  expect_true_ending(with_tunnel_to(each(19..28), each(0..6)))
+}
+
+type Run = Int where 1 <= it <= 28
+
+test "a flood's ending is true to a tunnel of any shape" (legs: [(Run, layout.Row); 3]) {
+  set_time_limit(120s)
+  var bends = List<(Int, Int)>(), column = 85
+  for (run, row) in legs {
+    column -= run
+    bends.push((column, row))
+  }
+
+  expect_true_ending(with_tunnel(bends))
 }
 
 // In this game the tunnel stops so near the river that even low water could pull at its tip.
