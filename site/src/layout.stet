@@ -28,6 +28,23 @@ pub fn cell_at(column: Column, row: Row) -> Cell {
 pub fn column_of(cell: Cell) -> Column { cell / rows }
 pub fn row_of(cell: Cell) -> Row { cell % rows }
 
+// The shortest straight line from a cell's edge or corner to the bare riverbed, which lies on top of
+// row 0. It's squared, to keep it a whole number.
+pub fn squared_gap_to_river(cell: Cell) -> Int {
+  claim every x in column_of(cell)..=column_of(cell) + 1 {
+    every y in row_of(cell)..=row_of(cell) + 1 {
+      every bed in 0..=riverbed_columns { result <= (x - bed) * (x - bed) + y * y }
+    }
+  }
+
+  claim any bed in 0..=riverbed_columns {
+    result == (column_of(cell) - bed) * (column_of(cell) - bed) + row_of(cell) * row_of(cell)
+  }
+
+  (along, down) = (max(column_of(cell) - riverbed_columns, 0), row_of(cell))
+  along * along + down * down
+}
+
 // The weak spots in the clay, where water can break out.
 pub table Outlet | column: Column | label: Str {
   toe            | 85             | "Bank toe"

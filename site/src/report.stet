@@ -166,8 +166,7 @@ fn advice(world: Valley) -> Text {
 }
 
 fn close_call(world: Valley) -> Text {
-  tip = world.ground.reach.find_where(steps => steps is not none) else return "No tunnel formed."
-  gap = layout.column_of(tip) - layout.riverbed_columns
-  if gap <= 0 { return "A tunnel was already under the river." }
-  "The nearest tunnel stopped {in_meters(F64(gap))} short of the river."
+  nearest = world.ground.nearest_to_river() else return "No tunnel formed."
+  gap = F64(layout.squared_gap_to_river(nearest)).sqrt()
+  "The nearest tunnel stopped {in_meters(gap)} short of the river."
 }

@@ -71,13 +71,14 @@ test "the advice follows a flood that's left alone, until a tunnel brings the ba
   expect news(world) == "That sand comes from a growing tunnel. Ring the boil to slow it."
   expect Report(world).percent_passed == 51 and Report(world).river == "3.40 m"
 
+  // The first hollow in these columns is one cell along from the riverbed's end, and five down.
   run_until(edit world, now => now.ground.reach[..24 * 30].any(steps => steps is not none))
-  expect close_call(world) == "The nearest tunnel stopped 0.20 m short of the river."
+  expect close_call(world) == "The nearest tunnel stopped 1.02 m short of the river."
 
   run_until(edit world, now => now.phase is not :flooding)
   expect news(world) == "A tunnel has reached the river. The bank is going!"
   expect Report(world).crest == :fallen
-  expect close_call(world) == "A tunnel was already under the river."
+  expect close_call(world) == "The nearest tunnel stopped 0.40 m short of the river."
 }
 
 test "a bank that's overtopped gets a warning first, and no tunnel is blamed" {

@@ -1,7 +1,7 @@
 // The buried sand, and the account of every grain that has left it. Other modules choose which
 // moves to try, but can only make them through these methods, so the rules here hold whatever they
 // do.
-import ./layout { Cell, Outlet, are_adjacent, cell_count, outlet_count }
+import ./layout { Cell, Outlet, are_adjacent, cell_count, outlet_count, squared_gap_to_river }
 
 pub const grains_per_cell = 3
 
@@ -77,6 +77,24 @@ pub fn Sand.has_room(self, cell: Cell) -> Bool { @is_open(cell) and @carried[cel
 pub fn Sand.has_burst(self, outlet: Outlet) -> Bool { @is_open(outlet.throat()) }
 
 pub fn Sand.grains_in_water(self) -> Int { @carried.count(grain => grain is not none) }
+
+// The open cell that's nearest to the riverbed, whatever soil lies between.
+pub fn Sand.nearest_to_river(self) -> Cell? {
+  claim match result {
+    none => every cell in 0..cell_count { @reach[cell] is none }
+    some(nearest) => @reach[nearest] is not none and every cell in 0..cell_count {
+      @reach[cell] is none or squared_gap_to_river(nearest) <= squared_gap_to_river(cell)
+    }
+  }
+
+  var nearest: Cell? = none
+  for cell in 0..cell_count {
+    if not @is_open(cell) { continue }
+    if squared_gap_to_river(cell) <= squared_gap_to_river(nearest else cell) { nearest = cell }
+  }
+
+  nearest
+}
 
 // Cracks the clay at an outlet, which gives the sand beside its throat somewhere to go.
 pub fn Sand.burst(edit self, outlet: Outlet) {
