@@ -388,6 +388,14 @@ test "a tunnel brings the bank down once two cells are left between it and the r
   expect valley.phase == (if falls { :collapsing(:undermined) } else { :flooding })
 }
 
+test "a tunnel that comes within 0.40 m of the riverbed's end brings the bank down" {
+  set_time_limit(120s)
+  var valley = Valley(71, 1)
+  for _ in 0..2 { valley.bags.raise_ring(:toe) }
+  run_flood(edit valley)
+  expect valley.phase == :collapsing(:undermined) and 76.0 < valley.flood.seconds < 77.0
+}
+
 // Tries every line from a corner of a hollow cell to a point on the riverbed, which is 22 cells
 // long.
 fn meters_from_river(ground: Sand) -> F64 {
