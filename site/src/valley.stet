@@ -372,10 +372,10 @@ proof fn deeper_leaves_less(head: F64, shallow: F64, deep: F64) {
 
 // The rest of this file defines the words that the claims use.
 
-// Some open cell is under the riverbed, with at most two cells above it.
+// Some open cell is within 0.40 m of the riverbed, which is two cells, in any direction.
 spec fn has_reached_river(ground: Sand) -> Bool {
-  any column in 0..layout.riverbed_columns {
-    any cells_above in 0..=2 { ground.reach[cell_at(column, cells_above)] is not none }
+  any cell in 0..cell_count {
+    ground.reach[cell] is not none and layout.squared_gap_to_river(cell) <= 2 * 2
   }
 }
 

@@ -420,6 +420,7 @@ fn end_flood(edit valley: Valley) {
 fn expect_true_ending(take valley: Valley) {
   meters = meters_from_river(valley.ground)
   end_flood(edit valley)
+  expect valley.phase == (if meters <= 0.4 { :collapsing(:undermined) } else { :held })
   if valley.phase is :held {
     expect Report(valley).news
       == "The bank held. The nearest tunnel stopped {meters.to_fixed(2)} m short of the river."
