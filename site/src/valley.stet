@@ -22,8 +22,8 @@ const crack_ease = 1.1
 // faster.
 const catchment = 2.5
 
-// The riverbed caves in to a tunnel that has fewer rows of sand than this above it.
-const thinnest_roof = 3
+// The riverbed caves in to a tunnel that comes within this many cells of it.
+const caving_gap = 2
 
 // The amount of water that can run over the crest before it cuts the bank away. Even a trickle does
 // that in the end, and sooner than a flood's crest passes.
@@ -138,9 +138,13 @@ fn Valley.next_phase(self) -> Phase? {
 fn Valley.is_undermined(self) -> Bool {
   claim result == has_reached_river(@ground)
 
-  for column in 0..layout.riverbed_columns {
-    for row in 0..thinnest_roof {
-      if @ground.is_open(cell_at(column, row)) { return true }
+  // This runs at every step, so it only looks at the cells that could be near enough.
+  for column in 0..=layout.riverbed_columns + caving_gap {
+    for row in 0..=caving_gap {
+      cell = cell_at(column, row)
+      if @ground.is_open(cell) and layout.squared_gap_to_river(cell) <= caving_gap * caving_gap {
+        return true
+      }
     }
   }
 

@@ -381,8 +381,8 @@ fn with_tunnel(bends: [(Int, Int)]) -> Valley {
   Valley { ..Valley(1, 1), ground }
 }
 
-test "a tunnel brings the bank down once two cells are left between it and the riverbed above" {
-  (column, row, falls) = each((21, 2, true), (0, 2, true), (21, 3, false), (22, 0, false))
+test "a tunnel brings the bank down once two cells are left between it and the riverbed" {
+  (column, row, falls) = each((21, 2, true), (0, 2, true), (21, 3, false), (22, 0, true))
   var valley = with_tunnel_to(column, row)
   valley.step()
   expect valley.phase == (if falls { :collapsing(:undermined) } else { :flooding })
@@ -415,6 +415,23 @@ fn meters_from_river(ground: Sand) -> F64 {
 fn end_flood(edit valley: Valley) {
   valley.flood.seconds = 82.0
   step_above_ground(edit valley)
+}
+
+test "round the riverbed's end, a tunnel either brings the bank down or is told as over 0.40 m" {
+  (along, down, meters) = each(
+    (2, 0, none),
+    (1, 1, none),
+    (0, 2, none),
+    (1, 2, some("0.45")),
+    (2, 1, some("0.45")),
+    (3, 0, some("0.60")),
+  )
+  var valley = with_tunnel_to(22 + along, down)
+  end_flood(edit valley)
+  expect Report(valley).news == match meters {
+    none => "A tunnel has reached the river. The bank is going!"
+    some(gap) => "The bank held. The nearest tunnel stopped {gap} m short of the river."
+  }
 }
 
 fn expect_true_ending(take valley: Valley) {
