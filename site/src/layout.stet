@@ -28,8 +28,8 @@ pub fn cell_at(column: Column, row: Row) -> Cell {
 pub fn column_of(cell: Cell) -> Column { cell / rows }
 pub fn row_of(cell: Cell) -> Row { cell % rows }
 
-// The shortest straight line from a cell's edge or corner to the bare riverbed, which lies on top of
-// row 0. It's squared, to keep it a whole number.
+// The shortest straight line from a cell's edge or corner to the bare riverbed, which lies on top
+// of row 0. It's squared, to keep it a whole number.
 pub fn squared_gap_to_river(cell: Cell) -> Int {
   claim every x in column_of(cell)..=column_of(cell) + 1 {
     every y in row_of(cell)..=row_of(cell) + 1 {

@@ -369,6 +369,7 @@ proof fn keeps_full_depth(before: Valley, after: Valley, outlet: Outlet, column:
   prove top(after, column) >= after.surface.depths[column]
 }
 
+// Rounding never makes deeper water leave more of the head to bear.
 proof fn deeper_leaves_less(head: F64, shallow: F64, deep: F64) {
   claim if shallow <= deep and head - deep > 0.0 { head - shallow >= head - deep }
   claim if not (deep < shallow) { not (head - deep > head - shallow) }
