@@ -253,7 +253,8 @@ test "left alone, the bank falls, the farm floods, and the tunnel that did it is
   expect is_water(color(tab, 149.0, 6.0))
   expect tab.is_visible("The farm is flooded. This is the tunnel that brought the bank down.")
   expect tab.texts(css("#crest p")) == ["Fallen"]
-  expect tab.is_visible("Try again") and tab.is_disabled("Ring the bank toe")
+  expect ways_on(tab) == ["Try again", "Start a new winter"]
+  expect tab.is_disabled("Ring the bank toe")
 
   tab.click("Hurry")
   wait(6s)
@@ -345,6 +346,8 @@ test "without a GPU, the page says what it needs" {
   expect tab.is_visible("This page needs WebGPU.")
 }
 
+fn ways_on(tab: BrowserTab) -> List<Text> { tab.texts(css(".story .row > button")) }
+
 test "rings hold the first flood, and the next one is higher than the bank" {
   set_time_limit(900s)
   tab = open_valley()
@@ -356,9 +359,12 @@ test "rings hold the first flood, and the next one is higher than the bank" {
   wait(21s)
   expect tab.has_text(css(".story p"), "The bank held. The nearest tunnel stopped")
   expect tab.attribute("Play", "aria-pressed") == "true"
+  expect ways_on(tab) == ["Next flood", "Start a new winter"]
+  missing = figure(tab, "#grains strong")
   tab.click("Next flood")
   wait(400ms)
-  expect tab.texts(css("#river h2, #bags strong, #crest p")) == ["Flood 2 of 3", "36", "Too low"]
+  expect tab.texts(css("#river h2, #bags strong, #crest p")) == ["Flood 2 of 3", "2", "Too low"]
+  expect figure(tab, "#grains strong") == missing > 0 and ways_on(tab).is_empty()
 }
 
 test "a pause holds the river still, but bags can be laid" {

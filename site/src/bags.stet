@@ -3,6 +3,7 @@ import ./layout { Outlet, Slot, slot_count, slot_width }
 
 pub const supply = 36
 pub const tallest_stack = 6
+const replaced_at_dawn = 5
 pub const bag_height = 1.75
 
 // A ring's walls stand this many slots from its outlet.
@@ -63,6 +64,14 @@ pub fn Bags.tear(edit self, slot: Slot) {
 
   @torn += @stacks[slot]
   @stacks[slot] = 0
+}
+
+pub fn Bags.replace_lost(edit self) {
+  claim @pile == old @pile + min(old @torn, 5) and @stacks == old @stacks
+
+  replaced = min(@torn, replaced_at_dawn)
+  @torn -= replaced
+  @pile += replaced
 }
 
 // Seen in cross-section, a ring is a wall on each side of its outlet.

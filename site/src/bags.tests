@@ -32,3 +32,12 @@ test "a torn bag can't be taken back" {
   bags.take_back(28)
   expect bags.pile == 35
 }
+
+test "up to five torn bags are replaced" {
+  (torn, pile) = each((0, 36), (4, 36), (6, 35))
+  var bags = Bags()
+  for _ in 0..torn { bags.lay(28) }
+  bags.tear(28)
+  bags.replace_lost()
+  expect bags.pile == pile
+}

@@ -39,6 +39,9 @@ pub fn Boil.new(outlet: Outlet, edit rng: Rng) -> Boil {
   Boil { outlet, strength: 3.2 - F64(Int(outlet)) * 0.15 + rng.float() * 1.6 }
 }
 
+// The same weak spot, once the last flood's strain and flow have gone.
+pub fn Boil.rested(self) -> Boil { Boil { outlet: @outlet, strength: @strength } }
+
 // The head that a cap can hold down. Even the tallest can't hold the river with no outlet open.
 pub fn cap_strength(bags_on_top: Stack) -> F64 {
   if bags_on_top == 0 { 0.0 } else { 6.5 + F64(bags_on_top) * 0.5 }

@@ -8,7 +8,7 @@ import ./orders { Order }
 import ./picture/scene { Scene }
 import ./picture/staging
 import ./report { Report }
-import ./season { Season }
+import ./season { Season, Way }
 
 // A hidden tab gets no frames, so a longer gap than this isn't made up.
 const longest_frame_seconds = 0.25
@@ -19,6 +19,8 @@ pub table Pace | label: Str | speed: F64 {
   hurried      | "Hurry"    | 4.0
 }
 
+pub type Request = order(Order) | go_on(Way)
+
 var screen: HTMLCanvasElement? = none
 pub var has_gpu: Bool? = none
 
@@ -27,20 +29,19 @@ var gpus_found = 0
 
 pub var latest: Report? = none
 pub var pace = Pace.normal
-var wants_next_flood = false
 
 // The slot that the pointer or the arrow keys have chosen.
 var aim: Slot? = none
 
-// The valley belongs to the task that plays it, so the player's orders wait here for its next
+// The valley belongs to the task that plays it, so the player's requests wait here for its next
 // frame.
-var waiting: List<Order> = []
+var waiting: List<Request> = []
 
-pub fn give(order: Order) { @waiting.push(order) }
+pub fn ask(request: Request) { @waiting.push(request) }
+
+pub fn give(order: Order) { ask(:order(order)) }
 
 pub fn set_pace(chosen: Pace) { @pace = chosen }
-
-pub fn ask_for_next_flood() { @wants_next_flood = true }
 
 fn point(event: PointerEvent) {
   camera = staging.camera_for(F32(event.width / event.height))
@@ -88,13 +89,13 @@ task find_gpu {
 task play {
   run while @screen is some(canvas)
 
-  var winter = Season(), picture: Scene? = none, gpus_used = 0
+  var winter = Season(1), picture: Scene? = none, gpus_used = 0
   var last_frame = await Window.next_frame()
   loop {
     now = await Window.next_frame()
     seconds = min((now - replace(edit last_frame, now)) / 1000.0, longest_frame_seconds)
     if @has_gpu != true { continue }
-    if picture is none { picture = Scene() }
+    if picture is none { picture = Scene(winter.world) }
     if edit picture is some(shown) {
       if replace(edit gpus_used, @gpus_found) != @gpus_found { shown.move_to_new_gpu() }
       advance(edit winter, edit shown, seconds)
@@ -105,13 +106,14 @@ task play {
 }
 
 fn advance(edit winter: Season, edit picture: Scene, real_seconds: F64) {
-  if replace(edit @wants_next_flood, false) or winter.is_dawn() {
-    winter.move_on(u16(Random.below(65_536)))
-    picture = picture.next_morning()
-    @pace = :normal
+  for request in replace(edit @waiting, []) {
+    match request {
+      :order(order) => winter.obey(order)
+      :go_on(way) => go_on(edit winter, edit picture, way)
+    }
   }
 
-  for order in replace(edit @waiting, []) { winter.obey(order) }
+  if winter.way_unasked() is some(way) { go_on(edit winter, edit picture, way) }
   seconds = real_seconds * @pace.speed
   was_night = winter.world.phase.is_night()
   winter.advance(seconds)
@@ -122,6 +124,12 @@ fn advance(edit winter: Season, edit picture: Scene, real_seconds: F64) {
   picture.follow(winter.world, F32(seconds))
   picture.toss_bags(winter.world, F32(real_seconds))
   @latest = Report(winter.world)
+}
+
+fn go_on(edit winter: Season, edit picture: Scene, way: Way) {
+  if not winter.go_on(way, u16(Random.below(65_536))) { return }
+  picture.cut_to(winter.world)
+  @pace = :normal
 }
 
 pub view Screen() {

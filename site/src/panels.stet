@@ -32,17 +32,12 @@ view Controls(now: Report) {
         </button>
       }
     </div>
-    if now.phase.is_night() {
-      <button class="primary small" on.click={game.ask_for_next_flood()}>
-        {onward_label(now)}
+    for at, way in now.ways_on key way {
+      <button class="small" class.primary={at == 0} on.click={game.ask(:go_on(way))}>
+        {way.label}
       </button>
     }
   </div>
-}
-
-fn onward_label(now: Report) -> Str {
-  if now.phase is not :held { return "Try again" }
-  if now.number == flood_count { "Start a new winter" } else { "Next flood" }
 }
 
 view Figures(now: Report) {

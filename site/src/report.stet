@@ -2,6 +2,7 @@
 import ./bags
 import ./flood { FloodNumber, flood_count }
 import ./layout { Outlet }
+import ./season { Way }
 import ./valley { Phase, Valley }
 
 const meters_per_cell = 0.2
@@ -39,6 +40,7 @@ pub data Report {
   heaped: Int,
   boils: List<BoilReport>,
   news: Text,
+  ways_on: List<Way>,
 }
 
 pub fn Report.new(world: Valley) -> Report {
@@ -82,6 +84,7 @@ pub fn Report.new(world: Valley) -> Report {
     heaped: world.ground.heaps.sum(),
     boils: Outlet.all.map(outlet => boil_report(world, outlet)),
     news: news(world),
+    ways_on: season.ways_on(world),
   }
 }
 

@@ -1,45 +1,122 @@
-// A winter of floods, each against a fresh stretch of the bank.
-import ./flood { FloodNumber }
+// A winter of floods against one stretch of the bank, and the ways on from each night.
 import ./orders { Order }
 import ./surface { step_seconds }
 import ./valley { Valley }
 
-// The tunnels stay lit for this long, and then the next flood comes whether or not it's asked for.
+// Until the player has moved a bag, a night ends by itself after this long.
 const night_seconds = 30.0
 
+pub table Way | label: Str {
+  next_flood  | "Next flood"
+  try_again   | "Try again"
+  new_winter  | "Start a new winter"
+}
+
+// The ways on that are offered, with the usual one first.
+pub fn ways_on(world: Valley) -> List<Way> {
+  claim result.has(:next_flood) == (world.phase is :held and world.flood.number <= 2)
+  claim result.has(:try_again) == (world.phase is :lost(_))
+  claim result.has(:new_winter) == (world.phase is :held | :lost(_))
+
+  match world.phase {
+    :flooding | :collapsing(_) => []
+    :held => if world.is_between_floods() { [:next_flood, :new_winter] } else { [:new_winter] }
+    :lost(_) => [:try_again, :new_winter]
+  }
+}
+
+// `checkpoint` is the valley as the latest flood was held, or else as the winter began.
+//
 // Steps are all the same length, and `unspent` is the time that's left over. It starts above zero
 // so that a screen of 60 frames a second gets one step in every frame, despite rounding.
-pub type Season { pub readonly world: Valley, unspent: F64 = step_seconds / 4.0 }
+pub type Season {
+  pub readonly world: Valley,
+  checkpoint: Valley,
+  has_moved_a_bag: Bool = false,
+  unspent: F64 = step_seconds / 4.0,
+}
 
-pub fn Season.new() -> Season { Season { world: Valley(1, 1) } }
+pub fn Season.new(seed: u16) -> Season {
+  world = Valley(seed, 1)
+  Season { world, checkpoint: world }
+}
 
 pub fn Season.advance(edit self, seconds: F64) {
   @unspent += seconds
   while @unspent >= step_seconds {
-    @world.step()
+    @step()
     @unspent -= step_seconds
   }
+}
+
+fn Season.step(edit self) {
+  claim if old @world.phase is :flooding and @world.phase is :held {
+    identical(@checkpoint, @world)
+  } else {
+    identical(@checkpoint, old @checkpoint)
+  }
+
+  was_flooding = @world.phase is :flooding
+  @world.step()
+  if was_flooding and @world.phase is :held { @checkpoint = @world }
 }
 
 pub fn Season.obey(edit self, order: Order) {
   claim old @world.phase is :flooding or identical(self, old self)
   claim identical(@world.ground, old @world.ground) and @world.bags.torn == old @world.bags.torn
+  claim @has_moved_a_bag == (old @has_moved_a_bag or @world.bags != old @world.bags)
+  claim identical(@checkpoint, old @checkpoint)
 
-  if @world.phase is :flooding { order.carry_out(edit @world.bags) }
+  if @world.phase is not :flooding { return }
+  if order.would_change(@world.bags) { @has_moved_a_bag = true }
+  order.carry_out(edit @world.bags)
 }
 
-pub fn Season.is_dawn(self) -> Bool {
-  @world.phase.is_night() and @world.phase_seconds > night_seconds
+// The way that a night goes on by itself, once its time is up.
+pub fn Season.way_unasked(self) -> Way? {
+  claim (result is not none)
+    == (@world.phase is :held | :lost(_) and @world.phase_seconds > 30.0 and not @has_moved_a_bag)
+  claim result is not some(:try_again)
+  claim if result is some(way) {
+    (way is :next_flood) == (@world.phase is :held and @world.flood.number <= 2)
+  }
+
+  if @has_moved_a_bag or not (@world.phase.is_night() and @world.phase_seconds > night_seconds) {
+    return none
+  }
+
+  if @world.is_between_floods() { Way.next_flood } else { Way.new_winter }
 }
 
-// A flood that was lost comes again. After the last one is held, a new winter begins.
-pub fn Season.move_on(edit self, seed: u16) {
-  spec played = old @world.flood.number
+// Returns false if that way isn't offered. Only a new winter uses the seed.
+pub fn Season.go_on(edit self, way: Way, seed: u16) -> Bool {
+  claim result == ways_on(old @world).has(way)
+  claim result or identical(self, old self)
+  claim if result {
+    match way {
+      :next_flood => @world.flood.number == old @world.flood.number + 1
+        and @world.phase is :flooding
+        and identical(@world.ground, old @world.ground)
+        and @world.bags.stacks == old @world.bags.stacks
+      :try_again => identical(@world, old @checkpoint)
+      :new_winter => @world.flood.number == 1
+        and @world.phase is :flooding
+        and @world.bags.pile == 36
+        and @world.ground.lifted == 0
+        and identical(@checkpoint, @world)
+        and not @has_moved_a_bag
+    }
+  }
 
-  claim @world.flood.number == (if old @world.phase is :held { played % 3 + 1 } else { played })
-  claim @world.phase is :flooding and @world.bags.pile == 36 and @world.ground.lifted == 0
+  claim way is :new_winter
+    or (identical(@checkpoint, old @checkpoint) and @has_moved_a_bag == old @has_moved_a_bag)
 
-  number = @world.flood.number
-  @world =
-    Valley(seed, if @world.phase is :held { FloodNumber.of(number + 1) else 1 } else { number })
+  if not ways_on(@world).has(way) { return false }
+  match way {
+    :next_flood => @world.begin_next_flood()
+    :try_again => @world = @checkpoint
+    :new_winter => self = Season(seed)
+  }
+
+  true
 }

@@ -4,7 +4,7 @@ import random { Rng }
 import ./bags { Bags }
 import ./boil { Boil, cap_strength }
 import ./erosion
-import ./flood { Flood, FloodNumber, low_water }
+import ./flood { Flood, FloodNumber, flood_count, low_water }
 import ./layout { Outlet, cell_at, cell_count }
 import ./sand { Sand }
 import ./seepage { Seepage }
@@ -68,6 +68,32 @@ pub fn Valley.new(seed: u16, number: FloodNumber) -> Valley {
     boils,
     flood: Flood { number },
     rng,
+  }
+}
+
+// The night after a flood that was held, with another still to come.
+pub fn Valley.is_between_floods(self) -> Bool { @phase is :held and @flood.number < flood_count }
+
+// The next flood comes to the same ground and the same bags. All else starts afresh.
+pub fn Valley.begin_next_flood(edit self) {
+  require @is_between_floods()
+  claim @flood.number == old @flood.number + 1 and @flood.seconds == 0.0
+  claim @phase is :flooding and @spilled == 0.0 and @spill_seconds == 0.0
+  claim identical(@ground, old @ground) and @bags.stacks == old @bags.stacks
+  claim @bags.pile == old @bags.pile + min(old @bags.torn, 5)
+  claim every at, spot in @boils {
+    spot.strength == (old @boils)[at].strength and spot.strain == 0.0 and spot.signs.overload == 0.0
+  }
+
+  @bags.replace_lost()
+  self = Valley {
+    bags: @bags,
+    ground: @ground,
+    seepage: Seepage(),
+    surface: Surface(low_water),
+    boils: @boils.map(spot => spot.rested()),
+    flood: Flood { number: @flood.number + 1 },
+    rng: @rng,
   }
 }
 

@@ -2,7 +2,7 @@
 import gpu
 import graphics { RenderPass }
 import shading { Quad, Vec2, random, rgb, saturate, smoothstep, vec2 }
-import ../layout { Outlet, outlet_count }
+import ../layout { Outlet }
 import ../sand { Sand }
 import ./staging { Stage, center_of, crack_x, sand_top }
 
@@ -15,7 +15,13 @@ data Spout { outlet: Outlet, number: Int, age: F32 }
 // The valley's grains hop from cell to cell, and `swimming` has places that glide after them.
 pub type Grains { swimming: Map<Int, Vec2> = Map(), spouts: List<Spout> = [], spouted: List<Int> }
 
-pub fn Grains.new() -> Grains { Grains { spouted: List.filled(outlet_count, 0) } }
+pub fn Grains.new(ground: Sand) -> Grains {
+  var grains = Grains { spouted: ground.heaps }
+
+  // A second is time enough for every grain to reach its cell.
+  grains.swim(ground, 1)
+  grains
+}
 
 pub fn Grains.follow(edit self, ground: Sand, seconds: F32) {
   @swim(ground, seconds)

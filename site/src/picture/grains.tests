@@ -1,7 +1,7 @@
 import ../valley { Valley }
 
 test "the picture has a place for every missing grain, on the move or in a heap" {
-  var world = Valley(1, 1), shown = Grains()
+  var world = Valley(1, 1), shown = Grains(world.ground)
   for _ in 0..200 {
     for _ in 0..6 { world.step() }
     shown.follow(world.ground, 0.1)
@@ -10,4 +10,16 @@ test "the picture has a place for every missing grain, on the move or in a heap"
   }
 
   expect shown.swimming.size > 0 and shown.spouts.size > 0 and shown.heap_height(:toe) > 0
+}
+
+test "a picture that starts from old damage has its grains in place, and throws none up again" {
+  var world = Valley(1, 1)
+  for _ in 0..1200 { world.step() }
+  var shown = Grains(world.ground)
+  shown.follow(world.ground, 0)
+  expect shown.spouts.is_empty() and shown.heap_height(:toe) > 0 and shown.swimming.size > 0
+  for cell, carried in world.ground.carried {
+    grain = carried else continue
+    expect shown.swimming.get(grain.number) is some(at) and (at - center_of(cell)).length() < 0.3
+  }
 }

@@ -25,7 +25,7 @@ data Toss { trip: Trip, slot: Slot, course: Int, progress: F32 = 0 }
 // Comparing the bags with how they were `last` tells which ones have just moved.
 pub type Sacks { last: Bags, tosses: List<Toss> = [] }
 
-pub fn Sacks.new() -> Sacks { Sacks { last: Bags() } }
+pub fn Sacks.new(now: Bags) -> Sacks { Sacks { last: now } }
 
 pub fn Sacks.follow(edit self, now: Bags, seconds: F32) {
   for edit toss in @tosses {

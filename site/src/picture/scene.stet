@@ -32,12 +32,19 @@ pub type Scene {
   lit_reach: F32 = 0,
 }
 
-pub fn Scene.new() -> Scene {
-  Scene { survey: Survey(), currents: Currents(), grains: Grains(), bags: Sacks() }
+pub fn Scene.new(world: Valley) -> Scene {
+  Scene {
+    survey: Survey(),
+    currents: Currents(),
+    grains: Grains(world.ground),
+    bags: Sacks(world.bags),
+  }
 }
 
-// A scene for the next valley, whose sky goes on from this one's.
-pub fn Scene.next_morning(self) -> Scene { Scene { ..Scene(), time: @time, night: @night } }
+// Starts again from another moment, with its heaps and bags already in place. Only the sky goes on.
+pub fn Scene.cut_to(edit self, world: Valley) {
+  self = Scene { ..Scene(world), time: @time, night: @night }
+}
 
 pub fn Scene.move_to_new_gpu(edit self) { (@survey, @currents) = (Survey(), Currents()) }
 
