@@ -253,6 +253,8 @@ test "left alone, the bank falls, the farm floods, and the tunnel that did it is
   expect is_water(color(tab, 149.0, 6.0))
   expect tab.is_visible("The farm is flooded. This is the tunnel that brought the bank down.")
   expect tab.texts(css("#crest p")) == ["Fallen"]
+  expect tab.texts(css(".at-toe p, .at-post p")) == ["30.20 m of tunnel", "5.20 m of tunnel"]
+  expect tab.count(css(".urgent:not(#crest)")) == 0
   expect ways_on(tab) == ["Try again", "Start a new winter"]
   expect tab.is_disabled("Ring the bank toe")
 

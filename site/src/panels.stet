@@ -87,10 +87,11 @@ pub view Posts(now: Report) {
 
 view BoilPost(now: Report, boil: BoilReport) {
   name = boil.outlet.label.lower_ascii()
+  is_urgent = boil.tunnel is none and boil.condition is :straining | :muddy
 
-  <section class="at-{boil.outlet.name}" class.urgent={boil.condition is :straining | :muddy}>
+  <section class="at-{boil.outlet.name}" class.urgent={is_urgent}>
     <h2>{boil.outlet.label}</h2>
-    <p>{boil.condition.label}</p>
+    <p>{boil.tunnel else boil.condition.label}</p>
     <small>{boil.grains.with_noun("grain", "grains")}</small>
     <footer>
       <OrderButton now={now} order={:ring(boil.outlet)} label="Ring the {name}">"Ring"</OrderButton>

@@ -3,6 +3,7 @@ import ./bags
 import ./flood { FloodNumber, flood_count }
 import ./layout { Outlet }
 import ./season { Way }
+import ./tracing
 import ./valley { Phase, Valley }
 
 const meters_per_cell = 0.2
@@ -24,7 +25,8 @@ pub table Crest | label: Str {
   fallen        | "Fallen"
 }
 
-pub data BoilReport { key outlet: Outlet, condition: Condition, grains: Int }
+// The length of its `tunnel` is only told by night.
+pub data BoilReport { key outlet: Outlet, condition: Condition, grains: Int, tunnel: Text? = none }
 
 pub data Report {
   number: FloodNumber,
@@ -109,7 +111,13 @@ fn boil_report(world: Valley, outlet: Outlet) -> BoilReport {
     outlet,
     condition: condition_of(world, outlet),
     grains: world.ground.heaps[Int(outlet)],
+    tunnel: if world.phase.is_night() { tunnel_length(world, outlet) } else { none },
   }
+}
+
+fn tunnel_length(world: Valley, outlet: Outlet) -> Text {
+  cells = tracing.tunnel(world.ground, outlet).size
+  if cells == 0 { "No tunnel" } else { "{in_meters(F64(cells))} of tunnel" }
 }
 
 fn condition_of(world: Valley, outlet: Outlet) -> Condition {
@@ -169,7 +177,11 @@ fn advice(world: Valley) -> Text {
 }
 
 fn close_call(world: Valley) -> Text {
-  nearest = world.ground.nearest_to_river() else return "No tunnel formed."
+  if Outlet.all.all(outlet => tracing.tunnel(world.ground, outlet).is_empty()) {
+    return "There are no tunnels."
+  }
+
+  nearest = world.ground.nearest_to_river() else panic("a tunnel is hollow")
   gap = F64(layout.squared_gap_to_river(nearest)).sqrt()
   "The nearest tunnel stopped {in_meters(gap)} short of the river."
 }

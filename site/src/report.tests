@@ -48,9 +48,23 @@ test "the last flood needs two bags on the crest, one on top of the other" {
 
 test "a close call is measured from the tunnel's tip to the riverbed" {
   var world = Valley(1, 1)
-  expect close_call(world) == "No tunnel formed."
+  expect close_call(world) == "There are no tunnels."
+
+  // A throat that burst is no tunnel by itself.
+  run_until(edit world, now => now.ground.has_burst(:stump))
+  expect close_call(world) == "There are no tunnels."
   run_until(edit world, now => now.ground.has_burst(:toe))
   expect close_call(world) == "The nearest tunnel stopped 12.60 m short of the river."
+}
+
+test "the cards give their tunnels' lengths by night, and not before" {
+  set_time_limit(120s)
+  var world = Valley(36, 1)
+  run_until(edit world, now => now.steps == 81 * 60)
+  expect Report(world).boils.all(card => card.tunnel is none)
+  run_until(edit world, now => now.phase.is_night())
+  expect Report(world).boils.filter_map(card => card.tunnel)
+    == ["22.00 m of tunnel", "No tunnel", "No tunnel", "0.80 m of tunnel"]
 }
 
 test "after a win, the page gives the straight line from the nearest hollow to the riverbed" {

@@ -76,6 +76,14 @@ pub fn Sand.has_room(self, cell: Cell) -> Bool { @is_open(cell) and @carried[cel
 
 pub fn Sand.has_burst(self, outlet: Outlet) -> Bool { @is_open(outlet.throat()) }
 
+pub fn Sand.reach_of(self, cell: Cell) -> Int { @reach[cell] else panic("the cell is open") }
+
+// The next cell toward an outlet. Solid ground has none, and nor has a throat that burst.
+pub fn Sand.way_out(self, cell: Cell) -> Cell? {
+  steps = try @reach[cell]
+  layout.neighbors(cell).first_where(next => @reach[next] == steps - 1)
+}
+
 pub fn Sand.grains_in_water(self) -> Int { @carried.count(grain => grain is not none) }
 
 // The open cell that's nearest to the riverbed, whatever soil lies between.

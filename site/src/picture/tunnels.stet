@@ -4,6 +4,7 @@ import graphics { RenderPass }
 import shading { Quad, Rgb, Rgba, Vec2, exp, random, rgb, saturate, sin, smoothstep, vec2, white }
 import ../layout { Cell, Outlet, cell_count }
 import ../sand { Sand }
+import ../tracing
 import ./shapes { to_line }
 import ./staging { Stage, center_of, crack_x }
 
@@ -20,17 +21,15 @@ table color_of(outlet: Outlet) -> Rgb {
 }
 
 pub fn stretches(ground: Sand) -> List<Stretch> {
-  open = List.filled_by(cell_count, cell => cell).filter(cell => ground.is_open(cell))
-  inward = open.sorted_by(cell => reach_of(ground, cell))
-  (served, diggers) = (cells_served(ground, inward), diggers_of(ground, inward))
+  (served, diggers) = (cells_served(ground), tracing.diggers(ground))
   var found =
     Outlet.all.filter(outlet => ground.has_burst(outlet)).flat_map(outlet => crack(outlet))
   for cell, digger in diggers {
     stretch = Stretch {
       from: bend(ground, cell),
-      to: bend(ground, way_out(ground, cell)) + vec2(0, 0.01),
+      to: bend(ground, ground.way_out(cell) else cell) + vec2(0, 0.01),
       radius: 0.13 * F32(served[cell]).pow(0.26),
-      reach: F32(layout.clay_depth + reach_of(ground, cell)),
+      reach: F32(layout.clay_depth + ground.reach_of(cell)),
       color: color_of(digger),
     }
 
@@ -43,19 +42,6 @@ pub fn stretches(ground: Sand) -> List<Stretch> {
   found
 }
 
-// The outlet that each open cell's tunnel began at.
-fn diggers_of(ground: Sand, inward: [Int]) -> Map<Cell, Outlet> {
-  var diggers = Map.of(
-    Outlet.all.filter(outlet => ground.has_burst(outlet)),
-    outlet => (outlet.throat(), outlet),
-  )
-  for cell in inward {
-    diggers[cell] = diggers.get(way_out(ground, cell)) else panic("a cell comes after its way out")
-  }
-
-  diggers
-}
-
 // Where a cell has broken through into the tunnel of an outlet that's nearer the bank.
 fn joined_cell(diggers: Map<Cell, Outlet>, cell: Cell) -> Cell? {
   digger = try diggers.get(cell)
@@ -63,20 +49,11 @@ fn joined_cell(diggers: Map<Cell, Outlet>, cell: Cell) -> Cell? {
     .first_where(next => diggers.get(next) is some(other) and other.column < digger.column)
 }
 
-fn reach_of(ground: Sand, cell: Cell) -> Int { ground.reach[cell] else panic("the cell is open") }
-
-// The next cell toward the outlet. A throat's is itself.
-fn way_out(ground: Sand, cell: Cell) -> Cell {
-  layout.neighbors(cell).first_where(next => ground.reach[next] == reach_of(ground, cell) - 1)
-    else cell
-}
-
 // How many cells have their way out through each one, so that a trunk is wider than its twigs.
-fn cells_served(ground: Sand, inward: [Int]) -> List<Int> {
+fn cells_served(ground: Sand) -> List<Int> {
   var served = List.filled(cell_count, 1)
-  for cell in reverse inward {
-    next = way_out(ground, cell)
-    if next != cell { served[next] += served[cell] }
+  for cell in reverse tracing.hollows(ground) {
+    if ground.way_out(cell) is some(next) { served[next] += served[cell] }
   }
 
   served
@@ -85,7 +62,7 @@ fn cells_served(ground: Sand, inward: [Int]) -> List<Int> {
 // Cutting each corner, and then straying a little, hides the grid's steps.
 fn bend(ground: Sand, cell: Cell) -> Vec2 {
   stray = vec2(random(cell), random(-cell)) - 0.5
-  (center_of(cell) + center_of(way_out(ground, cell))) / 2 + stray * 0.5
+  (center_of(cell) + center_of(ground.way_out(cell) else cell)) / 2 + stray * 0.5
 }
 
 fn crack(outlet: Outlet) -> List<Stretch> {
