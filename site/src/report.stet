@@ -47,7 +47,7 @@ pub data Report {
 
 pub fn Report.new(world: Valley) -> Report {
   claim result.missing == result.in_water + result.heaped
-  claim result.missing == world.ground.lifted
+  claim result.missing == world.ground.lifted - world.ground.put_back
   claim result.in_water == world.ground.carried.count(grain => grain is not none)
   claim result.stock == world.bags
   claim result.phase == world.phase and result.number == world.flood.number

@@ -16,7 +16,8 @@ pub type Soil = sand(grip: F64) | clay
 pub data Grain { number: Int, came_from: Cell }
 
 // A cell is open if it has a `reach`, which is how far along the tunnels it was from an outlet when
-// it opened. An open cell has room for one grain to pass at a time.
+// it opened. An open cell has room for one grain to pass at a time. `lifted` and `put_back` count
+// the grains that have ever left the ground, and those that have gone back in.
 pub type Sand {
   pub readonly soil: List<Soil>,
   pub readonly missing: List<Missing>,
@@ -24,6 +25,7 @@ pub type Sand {
   pub readonly carried: List<Grain?>,
   pub readonly heaps: List<Int>,
   pub readonly lifted: Int = 0,
+  pub readonly put_back: Int = 0,
 }
   where soil.size == cell_count
     and missing.size == cell_count
@@ -32,7 +34,7 @@ pub type Sand {
     and heaps.size == outlet_count
   // Every grain that's missing from underground is in the water or at an outlet.
   claim @missing.sum() == @carried.count(grain => grain is not none) + @heaps.sum()
-  claim @missing.sum() == @lifted
+  claim @missing.sum() == @lifted - @put_back
   claim every heap in @heaps { heap >= 0 }
   // No grain is ever inside solid ground, and clay never wears away.
   claim every cell in 0..cell_count { @carried[cell] is none or @reach[cell] is not none }
@@ -58,7 +60,7 @@ spec fn leads_out(reach: [Int?], cell: Cell, steps: Int) -> Bool {
 
 pub fn Sand.new(take soil: List<Soil>) -> Sand {
   require soil.size == cell_count
-  claim result.lifted == 0 and result.reach.all(steps => steps is none)
+  claim result.lifted == 0 and result.put_back == 0 and result.reach.all(steps => steps is none)
   claim identical(result.soil, old soil)
 
   Sand {
@@ -197,4 +199,73 @@ pub fn Sand.cast_up(edit self, outlet: Outlet) -> Bool {
   @carried[outlet.throat()] = none
   @heaps[Int(outlet)] += 1
   true
+}
+
+fn Sand.grains_needed(self, cell: Cell) -> Int {
+  grains_per_cell - (if @carried[cell] is none { 0 } else { 1 })
+}
+
+pub fn Sand.can_refill(self, cell: Cell) -> Bool {
+  claim result == (is_dead_end(self, cell) and has_grains_for(self, cell))
+
+  @way_out(cell) is not none
+    and layout.neighbors(cell).all(next => @way_out(next) != cell)
+    and @heaps.sum() >= @grains_needed(cell)
+}
+
+// Tries to make a hollow ordinary sand again. A grain that's adrift in it settles there, and the
+// rest come from the outlet's own heap, and then from the others, nearest the bank first.
+pub fn Sand.refill(edit self, cell: Cell, outlet: Outlet) -> Bool {
+  claim result == (is_dead_end(old self, cell) and has_grains_for(old self, cell))
+  claim result or identical(self, old self)
+  claim if result { is_whole(self, cell) and @put_back == old @put_back + 3 }
+  claim every other in 0..cell_count { other == cell or is_untouched(old self, self, other) }
+  claim is_drawn_in_order(old @heaps, @heaps, outlet)
+  claim @lifted == old @lifted and identical(@soil, old @soil)
+
+  if not @can_refill(cell) { return false }
+
+  var needed = @grains_needed(cell)
+  for source in [outlet, :toe, :post, :molehill, :stump] {
+    taken = min(needed, @heaps[Int(source)])
+    @heaps[Int(source)] -= taken
+    needed -= taken
+  }
+
+  (@missing[cell], @reach[cell], @carried[cell]) = (0, none, none)
+  @put_back += grains_per_cell
+  true
+}
+
+// A hollow that isn't a throat that burst, and isn't any other hollow's way out.
+pub spec fn is_dead_end(ground: Sand, cell: Cell) -> Bool {
+  (ground.reach[cell] is some(steps) and steps > 0)
+    and every other in 0..cell_count { ground.way_out(other) != cell }
+}
+
+pub spec fn has_grains_for(ground: Sand, cell: Cell) -> Bool {
+  ground.heaps.sum() >= (if ground.carried[cell] is none { 3 } else { 2 })
+}
+
+pub spec fn is_whole(ground: Sand, cell: Cell) -> Bool {
+  ground.missing[cell] == 0 and ground.reach[cell] is none and ground.carried[cell] is none
+}
+
+pub spec fn is_untouched(before: Sand, after: Sand, cell: Cell) -> Bool {
+  after.missing[cell] == before.missing[cell]
+    and after.reach[cell] == before.reach[cell]
+    and after.carried[cell] == before.carried[cell]
+}
+
+// No heap grows, and another outlet's only shrinks once this one's has gone, and so have all that
+// are nearer the bank.
+pub spec fn is_drawn_in_order(before: [Int], after: [Int], outlet: Outlet) -> Bool {
+  require before.size == outlet_count, after.size == outlet_count
+
+  every at in 0..outlet_count {
+    after[at] <= before[at]
+      and if after[at] < before[at] and at != Int(outlet) {
+        after[Int(outlet)] == 0 and every nearer in 0..at { after[nearer] == 0 }
+      }
+  }
 }

@@ -1,0 +1,174 @@
+import random
+import ./digging { dig, flush, loosen, with_bursts }
+import ./layout { Side, cell_at, cell_count }
+
+fn open_places(ground: Sand) -> List<(Int, Int)> {
+  List
+    .filled_by(cell_count, cell => cell)
+    .filter(cell => ground.is_open(cell))
+    .map(cell => (cell / 30, cell % 30))
+}
+
+test "a press fills twenty cells from the tip, and a throat that burst stays open" {
+  var ground = with_bursts([:toe])
+  dig(edit ground, (85, 0), (62, 0))
+  fill(edit ground, :toe)
+  expect open_places(ground) == [(82, 0), (83, 0), (84, 0), (85, 0)] and ground.heaps[0] == 9
+
+  fill(edit ground, :toe)
+  expect open_places(ground) == [(85, 0)] and ground.missing.sum() == 0
+  expect not can_fill(ground, :toe)
+}
+
+test "of cells as far along, the nearest to the riverbed goes first, and then the leftmost" {
+  var ground = with_bursts([:toe])
+  dig(edit ground, (85, 0), (85, 5))
+  dig(edit ground, (85, 5), (19, 5))
+  for (from, to) in [
+    ((20, 5), (20, 6)), ((20, 5), (20, 4)), ((21, 5), (21, 4)), ((21, 4), (21, 3)),
+  ] {
+    dig(edit ground, from, to)
+  }
+
+  expect queue(ground, :toe)[..6].map(cell => (cell / 30, cell % 30))
+    == [(21, 3), (20, 4), (19, 5), (20, 6), (21, 4), (20, 5)]
+
+  // These two are under the riverbed at the same depth.
+  dig(edit ground, (21, 3), (21, 2))
+  dig(edit ground, (21, 2), (20, 2))
+  dig(edit ground, (21, 2), (22, 2))
+  expect queue(ground, :toe)[..2] == [cell_at(20, 2), cell_at(22, 2)]
+}
+
+test "a throat that was dug out is filled with its tunnel, which closes its outlet" {
+  var ground = with_bursts([:molehill])
+  dig(edit ground, (121, 0), (102, 0))
+  expect ground.has_burst(:post) and not can_fill(ground, :post)
+  fill(edit ground, :molehill)
+  expect open_places(ground) == [(121, 0)] and not ground.has_burst(:post)
+}
+
+test "a press stops at a cell that can't be filled whole, and worn cells stay worn" {
+  // Two of the cell's grains are heaped, and the third is still in the throat.
+  var ground = with_bursts([:toe])
+  for _ in 0..2 {
+    expect loosen(edit ground, cell_at(84, 0), cell_at(85, 0))
+    flush(edit ground, cell_at(85, 0))
+  }
+
+  expect loosen(edit ground, cell_at(84, 0), cell_at(85, 0))
+  before = copy ground
+  fill(edit ground, :toe)
+  expect not can_fill(before, :toe) and ground == before
+
+  // A grain from the cell's own floor makes up the three.
+  expect loosen(edit ground, cell_at(84, 1), cell_at(84, 0)) and can_fill(ground, :toe)
+  fill(edit ground, :toe)
+  expect open_places(ground) == [(85, 0)] and ground.heaps == [0, 0, 0, 0]
+  expect ground.missing[cell_at(84, 1)] == 1 and ground.grains_in_water() == 1
+}
+
+test "a filled cell has its old grip, and its grains aren't mistaken for one that's still adrift" {
+  var ground = with_bursts([:toe]), heads = List.filled(cell_count, 0.0)
+  (throat, wall) = (cell_at(85, 0), cell_at(84, 0))
+  dig(edit ground, (85, 0), (84, 0))
+  expect loosen(edit ground, throat + 1, throat)
+  fill(edit ground, :toe)
+  expect ground.carried[throat]?.number == 3 and ground.cast_up(:toe)
+
+  heads[wall] = 0.09
+  expect not ground.lift(wall, throat, heads)
+  heads[wall] = 0.1
+  expect ground.lift(wall, throat, heads) and ground.carried[throat]?.number == 4
+}
+
+// The rest of this file compares Fill with a slow model, written from the ticket's words.
+data Model { missing: List<Int>, reach: List<Int?>, adrift: List<Bool>, heaps: List<Int> }
+
+fn model_of(ground: Sand) -> Model {
+  Model {
+    missing: ground.missing.map(count => Int(count)),
+    reach: ground.reach,
+    adrift: ground.carried.map(grain => grain is not none),
+    heaps: ground.heaps,
+  }
+}
+
+// Walks from a hollow to the throat that burst, looking left, right, up and down at each step.
+fn Model.throat_of(self, start: Int) -> Int? {
+  var cell = start
+  while (try @reach[cell]) > 0 {
+    steps = try @reach[cell]
+    cell = try [cell - 30, cell + 30, cell - 1, cell + 1].first_where(next => {
+      0 <= next < cell_count and (next % 30 - cell % 30).abs() <= 1 and @reach[next] == steps - 1
+    })
+  }
+
+  cell
+}
+
+fn Model.fill(edit self, outlet: Outlet) {
+  throat = outlet.column * 30
+  for _ in 0..20 {
+    tunnel = List
+      .filled_by(cell_count, cell => cell)
+      .filter(cell => cell != throat and @throat_of(cell) == throat)
+    cell = tunnel.min_by(cell => {
+      (x, y) = (cell / 30, cell % 30)
+      (-(@reach[cell] else 0), max(x - 22, 0).pow(2) + y.pow(2), x)
+    }) else return
+
+    needed = if @adrift[cell] { 2 } else { 3 }
+    if @heaps.sum() < needed { return }
+    for _ in 0..needed {
+      source = [Int(outlet), 0, 1, 2, 3].first_where(at => @heaps[at] > 0) else panic("it's there")
+      @heaps[source] -= 1
+    }
+
+    (@missing[cell], @reach[cell], @adrift[cell]) = (0, none, false)
+  }
+}
+
+// Wears at the walls of random hollows, mostly the newest, and leaves some of the grains adrift.
+fn wear(edit ground: Sand, edit rng: random.Rng, tries: Int) {
+  var hollows = tracing.hollows(ground)
+  for _ in 0..tries {
+    hollow = hollows[hollows.size - 1 - rng.below(rng.below(hollows.size) + 1)]
+    wall = layout.neighbor(hollow, [Side.left, :left, :right, :right, :above, :below][rng.below(6)])
+      else continue
+    for _ in 0..=rng.below(3) {
+      flush(edit ground, hollow)
+      if loosen(edit ground, wall, hollow) and ground.is_open(wall) { hollows.push(wall) }
+    }
+
+    if rng.chance(0.7) { flush(edit ground, hollow) }
+  }
+}
+
+type Presses = List<Outlet> where it.size <= 6
+
+test "Fill agrees with the model, and leaves every hollow a way to its own outlet" (
+  seed: u16,
+  bursts: [Outlet; 2],
+  nights: [Presses; 2],
+) {
+  set_time_limit(120s)
+  var ground = with_bursts(bursts), rng = random.new(seed)
+
+  // A trench under the clay makes it likely that tunnels meet, and that a throat is dug out.
+  dig(edit ground, (bursts[0].column, 0), (70 + rng.below(80), 0))
+  for presses in nights {
+    wear(edit ground, edit rng, rng.below(300))
+    for outlet in presses {
+      before = model_of(ground)
+      var model = copy before
+      model.fill(outlet)
+      expect can_fill(ground, outlet) == (model != before)
+      fill(edit ground, outlet)
+      expect model_of(ground) == model
+      for cell in tracing.hollows(ground) {
+        expect model.throat_of(cell) == before.throat_of(cell) and model.throat_of(cell) is not none
+      }
+    }
+  }
+}
