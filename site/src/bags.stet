@@ -1,4 +1,4 @@
-// The player's sandbags. Each is on the pile, in a stack, or torn.
+// The player's sandbags. Each is on the pile, in a stack, torn or buried.
 import ./layout { Outlet, Slot, slot_count, slot_width }
 
 pub const supply = 36
@@ -14,15 +14,20 @@ pub const pool_radius = 4
 
 pub type Stack = Int where 0 <= it <= tallest_stack
 
-pub type Bags { pub readonly pile: Int, pub readonly stacks: List<Stack>, pub readonly torn: Int }
-  where stacks.size == slot_count
-  claim @pile + @stacks.sum() + @torn == supply and @pile >= 0 and @torn >= 0
+pub type Bags {
+  pub readonly pile: Int,
+  pub readonly stacks: List<Stack>,
+  pub readonly torn: Int,
+  pub readonly buried: Int,
+} where stacks.size == slot_count
+  claim @pile + @stacks.sum() + @torn + @buried == supply
+  claim @pile >= 0 and @torn >= 0 and @buried >= 0
   claim every slot in 0..slot_count { @stacks[slot] == 0 or is_level(slot) }
 
 pub fn Bags.new() -> Bags {
   claim result.pile == supply
 
-  Bags { pile: supply, stacks: List.filled(slot_count, 0), torn: 0 }
+  Bags { pile: supply, stacks: List.filled(slot_count, 0), torn: 0, buried: 0 }
 }
 
 // Bags only stand on the crest and in the field.
@@ -40,7 +45,7 @@ pub fn Bags.lay(edit self, slot: Slot) {
 
   claim @stacks[slot] == old @stacks[slot] + (if fits { 1 } else { 0 })
   claim every other in 0..slot_count { other == slot or @stacks[other] == (old @stacks)[other] }
-  claim @torn == old @torn
+  claim @torn == old @torn and @buried == old @buried
 
   if not @can_lay(slot) { return }
   @pile -= 1
@@ -50,7 +55,7 @@ pub fn Bags.lay(edit self, slot: Slot) {
 pub fn Bags.take_back(edit self, slot: Slot) {
   claim @stacks[slot] == max(old @stacks[slot] - 1, 0)
   claim every other in 0..slot_count { other == slot or @stacks[other] == (old @stacks)[other] }
-  claim @torn == old @torn
+  claim @torn == old @torn and @buried == old @buried
 
   if @stacks[slot] == 0 { return }
   @stacks[slot] -= 1
@@ -66,12 +71,28 @@ pub fn Bags.tear(edit self, slot: Slot) {
   @stacks[slot] = 0
 }
 
-pub fn Bags.replace_lost(edit self) {
-  claim @pile == old @pile + min(old @torn, 5) and @stacks == old @stacks
+pub fn Bags.bury(edit self) {
+  require @pile > 0
 
-  replaced = min(@torn, replaced_at_dawn)
-  @torn -= replaced
-  @pile += replaced
+  @pile -= 1
+  @buried += 1
+}
+
+pub fn Bags.replace_lost(edit self) {
+  claim is_replenished(old self, self)
+
+  for_buried = min(@buried, replaced_at_dawn)
+  for_torn = min(@torn, replaced_at_dawn - for_buried)
+  @buried -= for_buried
+  @torn -= for_torn
+  @pile += for_buried + for_torn
+}
+
+// Up to five lost bags are back on the pile, buried ones first, and no stack has changed.
+pub spec fn is_replenished(before: Bags, after: Bags) -> Bool {
+  after.pile == before.pile + min(before.buried + before.torn, 5)
+    and after.buried == max(before.buried - 5, 0)
+    and after.stacks == before.stacks
 }
 
 // Seen in cross-section, a ring is a wall on each side of its outlet.

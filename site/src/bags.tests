@@ -33,11 +33,13 @@ test "a torn bag can't be taken back" {
   expect bags.pile == 35
 }
 
-test "up to five torn bags are replaced" {
-  (torn, pile) = each((0, 36), (4, 36), (6, 35))
+test "up to five lost bags are replaced, buried ones first" {
+  (buried, torn, left) =
+    each((0, 0, (0, 0)), (0, 6, (0, 1)), (1, 3, (0, 0)), (3, 4, (0, 2)), (7, 2, (2, 2)))
   var bags = Bags()
+  for _ in 0..buried { bags.bury() }
   for _ in 0..torn { bags.lay(28) }
   bags.tear(28)
   bags.replace_lost()
-  expect bags.pile == pile
+  expect (bags.buried, bags.torn) == left and bags.pile == 36 - left.0 - left.1
 }

@@ -25,7 +25,7 @@ pub fn Order.carry_out(self, edit stock: Bags) {
   }
 
   // No order costs the player a bag, and no button at one outlet touches another's ring or cap.
-  claim stock.torn == old stock.torn
+  claim stock.torn == old stock.torn and stock.buried == old stock.buried
   claim if self is :ring(outlet) | :clear(outlet) {
     every other: Outlet {
       other == outlet
@@ -77,6 +77,7 @@ pub fn Order.would_change(self, stock: Bags) -> Bool {
 
 fn clear_slots(edit stock: Bags, first: Slot, last: Slot) {
   claim is_cleared(old stock, stock, first, last) and stock.torn == old stock.torn
+  claim stock.buried == old stock.buried
 
   for slot in first..=last {
     while stock.stacks[slot] > 0 { stock.take_back(slot) }

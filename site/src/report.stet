@@ -26,7 +26,13 @@ pub table Crest | label: Str {
 }
 
 // The length of its `tunnel` is only told by night.
-pub data BoilReport { key outlet: Outlet, condition: Condition, grains: Int, tunnel: Text? = none }
+pub data BoilReport {
+  key outlet: Outlet,
+  condition: Condition,
+  grains: Int,
+  tunnel: Text? = none,
+  can_fill: Bool = false,
+}
 
 pub data Report {
   number: FloodNumber,
@@ -112,6 +118,7 @@ fn boil_report(world: Valley, outlet: Outlet) -> BoilReport {
     condition: condition_of(world, outlet),
     grains: world.ground.heaps[Int(outlet)],
     tunnel: if world.phase.is_night() { tunnel_length(world, outlet) } else { none },
+    can_fill: world.can_fill(outlet),
   }
 }
 

@@ -1,4 +1,5 @@
 // A winter of floods against one stretch of the bank, and the ways on from each night.
+import ./layout { Outlet }
 import ./orders { Order }
 import ./surface { step_seconds }
 import ./valley { Valley }
@@ -62,14 +63,24 @@ fn Season.step(edit self) {
 }
 
 pub fn Season.obey(edit self, order: Order) {
-  claim old @world.phase is :flooding or identical(self, old self)
+  claim old @world.phase is :flooding
+    or (old @world.phase is :held and old @world.flood.number <= 2)
+    or identical(self, old self)
   claim identical(@world.ground, old @world.ground) and @world.bags.torn == old @world.bags.torn
+  claim @world.bags.buried == old @world.bags.buried
   claim @has_moved_a_bag == (old @has_moved_a_bag or @world.bags != old @world.bags)
   claim identical(@checkpoint, old @checkpoint)
 
-  if @world.phase is not :flooding { return }
+  if not @world.takes_orders() { return }
   if order.would_change(@world.bags) { @has_moved_a_bag = true }
   order.carry_out(edit @world.bags)
+}
+
+pub fn Season.fill(edit self, outlet: Outlet) {
+  claim @has_moved_a_bag == (old @has_moved_a_bag or @world.bags != old @world.bags)
+  claim identical(@checkpoint, old @checkpoint)
+
+  if @world.fill(outlet) { @has_moved_a_bag = true }
 }
 
 // The way that a night goes on by itself, once its time is up.

@@ -1,5 +1,5 @@
-import ./layout { Outlet }
 import ./report { Report }
+import ./tracing
 
 fn run_to_night(edit season: Season) {
   while not season.world.phase.is_night() { season.step() }
@@ -101,4 +101,125 @@ test "once a bag has moved, nights wait for a button until a new winter" {
   run_to_night(edit season)
   leave_alone(edit season, 31.0)
   expect season.world.phase == :flooding
+}
+
+fn at_nightfall(seed: u16, courses: [Int]) -> Season {
+  var season = Season(seed)
+  build_rings(edit season, courses)
+  run_to_night(edit season)
+  season
+}
+
+fn fill_times(edit season: Season, outlet: Outlet, presses: Int) {
+  for _ in 0..presses {
+    expect season.world.can_fill(outlet)
+    season.fill(outlet)
+  }
+}
+
+fn expect_night(season: Season, missing: Int, words: Str) {
+  expect Report(season.world).missing == missing and Report(season.world).news.contains(words)
+}
+
+fn tunnels(season: Season) -> List<Text> {
+  Report(season.world).boils.filter_map(card => card.tunnel)
+}
+
+fn expect_orders_do_nothing(season: Season) {
+  var tried = copy season
+  for order in [Order.lay(40), :take_back(26), :raise_crest, :clear_crest] { tried.obey(order) }
+  for outlet in Outlet.all {
+    tried.obey(:ring(outlet))
+    tried.fill(outlet)
+  }
+
+  expect tried.world.bags == season.world.bags and tried.world.ground == season.world.ground
+}
+
+test "ground 36's tunnels are filled, its second flood is lost, and Try again undoes the filling" {
+  set_time_limit(480s)
+  var season = at_nightfall(36, [])
+  held = copy season.world
+  expect_night(season, 427, "0.80 m short")
+  expect tunnels(season) == ["22.00 m of tunnel", "No tunnel", "No tunnel", "0.80 m of tunnel"]
+
+  fill_times(edit season, :toe, 1)
+  expect_night(season, 367, "2.26 m short")
+  expect tunnels(season)[0] == "18.00 m of tunnel"
+  expect (season.world.bags.pile, season.world.bags.buried) == (35, 1)
+
+  fill_times(edit season, :toe, 5)
+  expect_night(season, 97, "12.60 m short")
+  expect Report(season.world).boils.map(card => card.can_fill) == [false, false, false, true]
+  season.fill(:toe)
+  expect season.world.bags.pile == 30
+
+  fill_times(edit season, :stump, 1)
+  expect_night(season, 85, "There are no tunnels.")
+
+  expect season.go_on(:next_flood, 9) and Report(season.world).missing == 85
+  expect (season.world.bags.pile, season.world.bags.buried) == (34, 2)
+  expect Outlet.all.map(outlet => season.world.ground.has_burst(outlet))
+    == [true, false, false, true]
+
+  while season.world.phase is :flooding { season.step() }
+  expect_orders_do_nothing(season)
+  run_to_night(edit season)
+  leave_alone(edit season, 300.0)
+  expect season.world.phase is :lost(_)
+  expect_orders_do_nothing(season)
+
+  expect season.go_on(:try_again, 9)
+  expect_night(season, 427, "0.80 m short")
+  expect season.world.bags.pile == 36 and season.world.ground == held.ground
+
+  // It's the same winter, in which bags have moved.
+  leave_alone(edit season, 31.0)
+  expect season.world.phase == :held
+}
+
+test "Fill takes the grains adrift, then its own heap, and then the nearest to the bank" {
+  set_time_limit(240s)
+  var season = at_nightfall(1, [4, 4])
+  expect season.world.ground.heaps == [76, 62, 502, 44] and Report(season.world).in_water == 6
+
+  fill_times(edit season, :toe, 2)
+  expect season.world.ground.heaps == [0, 23, 502, 44] and Report(season.world).in_water == 1
+  expect_night(season, 570, "5.49 m short")
+}
+
+test "Fill waits for a bag on the pile, and rings stand dry for the next flood" {
+  set_time_limit(240s)
+  var season = at_nightfall(1, [6, 5, 4, 2])
+  fill_times(edit season, :toe, 2)
+  expect season.world.bags.pile == 0 and Report(season.world).missing == 157
+  for outlet in Outlet.all { season.fill(outlet) }
+  expect Report(season.world).missing == 157
+  expect Report(season.world).boils.all(card => not card.can_fill)
+
+  season.obey(:clear(:stump))
+  expect season.world.bags.pile == 4 and season.world.can_fill(:post)
+
+  expect season.go_on(:next_flood, 9)
+  world = season.world
+  expect Outlet.all.map(outlet => world.bags.ring_height(outlet)) == [6, 5, 4, 0]
+  expect world.surface.depths[layout.bank_toe..].all(depth => depth == 0.0)
+  expect (world.bags.pile, world.bags.buried) == (6, 0)
+  expect Outlet.all[1..].map(outlet => tracing.tunnel(world.ground, outlet).size) == [15, 8, 15]
+
+  // There's no filling by day.
+  season.fill(:post)
+  expect Report(season.world).missing == 157 and season.world.bags.pile == 6
+}
+
+test "Try again goes back to the very step in which the bank held, however long its frame was" {
+  set_time_limit(240s)
+  var season = Season(36)
+  season.advance(90.0)
+  season.obey(:ring(:toe))
+  expect season.go_on(:next_flood, 9)
+  run_to_night(edit season)
+  expect season.go_on(:try_again, 9)
+  expect (season.world.phase, season.world.phase_seconds) == (:held, 0.0)
+  expect season.world.bags.pile == 36
 }

@@ -4,6 +4,7 @@ import random { Rng }
 import ./bags { Bags }
 import ./boil { Boil, cap_strength }
 import ./erosion
+import ./filling
 import ./flood { Flood, FloodNumber, flood_count, low_water }
 import ./layout { Outlet, cell_at, cell_count }
 import ./sand { Sand }
@@ -74,13 +75,30 @@ pub fn Valley.new(seed: u16, number: FloodNumber) -> Valley {
 // The night after a flood that was held, with another still to come.
 pub fn Valley.is_between_floods(self) -> Bool { @phase is :held and @flood.number < flood_count }
 
+pub fn Valley.takes_orders(self) -> Bool { @phase is :flooding or @is_between_floods() }
+
+pub fn Valley.can_fill(self, outlet: Outlet) -> Bool {
+  @is_between_floods() and @bags.pile > 0 and filling.can_fill(@ground, outlet)
+}
+
+// One press of Fill. Returns false if it did nothing.
+pub fn Valley.fill(edit self, outlet: Outlet) -> Bool {
+  claim result or identical(self, old self)
+  claim identical(self, Valley { ..old self, bags: @bags, ground: @ground, seepage: @seepage })
+
+  if not @can_fill(outlet) { return false }
+  @bags.bury()
+  filling.fill(edit @ground, outlet)
+  @seepage.note_new_tunnel()
+  true
+}
+
 // The next flood comes to the same ground and the same bags. All else starts afresh.
 pub fn Valley.begin_next_flood(edit self) {
   require @is_between_floods()
   claim @flood.number == old @flood.number + 1 and @flood.seconds == 0.0
   claim @phase is :flooding and @spilled == 0.0 and @spill_seconds == 0.0
-  claim identical(@ground, old @ground) and @bags.stacks == old @bags.stacks
-  claim @bags.pile == old @bags.pile + min(old @bags.torn, 5)
+  claim identical(@ground, old @ground) and bags.is_replenished(old @bags, @bags)
   claim every at, spot in @boils {
     spot.strength == (old @boils)[at].strength and spot.strain == 0.0 and spot.signs.overload == 0.0
   }
