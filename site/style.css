@@ -29,7 +29,7 @@ header::before {
 #keys { display: none; }
 canvas:focus-visible ~ header #keys { display: block; }
 .story p { font-size: clamp(0.9rem, 1.25vw, 1.2rem); }
-.figures { display: flex; gap: 0.4rem; }
+.figures { display: flex; flex: none; gap: 0.4rem; }
 .figures section { min-width: 6rem; }
 .figures strong { display: block; font-size: 1.5rem; line-height: 1.3; }
 .figures progress { display: block; width: 100%; height: 0.3rem; margin-top: 0.4rem; }
@@ -48,6 +48,12 @@ canvas:focus-visible ~ header #keys { display: block; }
 .posts .urgent { background: #5a1c10e0; }
 .posts footer { display: flex; gap: 3px; margin-top: 0.25rem; }
 .posts button { flex: auto; min-width: 0; min-height: 1.8rem; height: auto; padding: 0 0.2rem; font-size: 0.8rem; }
+
+/* A narrow card has no room for four buttons in a row. */
+.posts section { container-type: inline-size; }
+@container (min-width: 4.5rem) and (max-width: 6.7rem) {
+  .posts footer:has(.fill) { display: grid; grid-template-columns: 1fr 1fr; }
+}
 
 /* Each weak spot has the color that its tunnel is lit in. */
 #crest { grid-column: 2; }

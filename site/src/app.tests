@@ -186,7 +186,7 @@ test "a right-click takes a bag back" {
   // That ring's right wall is in the middle of the picture, which is where this clicks.
   tab.right_click(css("canvas"))
   wait(400ms)
-  expect tab.texts(css("#bags strong, #bags small")) == ["35", "1 laid", "0 torn"]
+  expect tab.texts(css("#bags strong, #bags small")) == ["35", "1 laid", "0 torn", "0 buried"]
 }
 
 test "the keyboard can build a tight ring, which no button does" {
@@ -310,7 +310,7 @@ test "the buttons ring, cap, raise and clear, and the panels keep count" {
   }
 
   wait(400ms)
-  expect tab.texts(css("#bags strong, #bags small")) == ["30", "6 laid", "0 torn"]
+  expect tab.texts(css("#bags strong, #bags small")) == ["30", "6 laid", "0 torn", "0 buried"]
   expect tab.texts(css(".posts p")) == ["High enough", "Quiet", "Quiet", "Capped", "Quiet"]
   expect tab.texts(css("#crest small")) == ["3.95 m"]
 
@@ -369,6 +369,65 @@ test "rings hold the first flood, and the next one is higher than the bank" {
   expect figure(tab, "#grains strong") == missing > 0 and ways_on(tab).is_empty()
 }
 
+fn is_bright(seen: Rgb) -> Bool { seen.g > 230 and not is_grain(seen) }
+
+const bag_figures = "#bags strong, #bags small"
+
+test "by night, Fill shortens the light, and Try again undoes it after the next flood is lost" {
+  set_time_limit(900s)
+  tab = open_valley()
+  for (name, courses) in [("bank toe", 6), ("fence post", 5), ("molehill", 4), ("old stump", 2)] {
+    for _ in 0..courses { tab.click("Ring the {name}") }
+  }
+
+  expect not tab.is_visible("Fill the bank toe")
+  tab.click("Hurry")
+  wait(21s)
+
+  // Bags have moved, so the night outlasts its 30 seconds.
+  tab.click("Hurry")
+  wait(9s)
+  tab.click("Pause")
+  draw(tab)
+  at_nightfall = tab.texts(css(".story p, .posts p, #grains strong, {bag_figures}"))
+  expect tab.has_text(css(".story p"), "Each Fill buries one bag")
+  expect count_in(tab, (72, -16), (76, -7), is_lit) > 0
+
+  for _ in 0..2 { tab.click("Fill the bank toe") }
+  draw(tab)
+  expect count_in(tab, (72, -16), (76, -7), is_lit) == 0
+  expect count_in(tab, (130, -12), (138, -7), is_bright) > 0
+  expect tab.texts(css("#grains strong, {bag_figures}"))
+    == ["157", "0", "34 laid", "0 torn", "2 buried"]
+  expect tab.texts(css(".at-post p, .at-molehill p")) == ["3.00 m of tunnel", "1.60 m of tunnel"]
+  expect tab.is_disabled("Fill the bank toe") and tab.is_disabled("Fill the fence post")
+
+  tab.click("Clear the old stump")
+  click_at(tab, 139.5, 1.0)
+  wait(400ms)
+  expect figure(tab, "#bags strong") == 3 and not tab.is_disabled("Fill the fence post")
+
+  // These come in one frame, and are taken in their order.
+  for label in ["Fill the fence post", "Next flood"] { tab.click(label) }
+  draw(tab)
+  expect tab.texts(css("#grains strong, {bag_figures}"))
+    == ["112", "5", "31 laid", "0 torn", "0 buried"]
+  expect count_in(tab, (130, -12), (138, -7), is_bright) == 0
+  expect not tab.is_visible("Fill the bank toe")
+
+  // The crest is too low for this flood.
+  tab.click("Hurry")
+  expect test_tabs.becomes_true(30s, () => tab.is_visible("Try again"))
+  expect not tab.is_visible("Fill the bank toe") and tab.is_disabled("Clear the bank toe")
+  tab.click("Try again")
+  wait(400ms)
+  expect tab.texts(css(".story p, .posts p, #grains strong, {bag_figures}")) == at_nightfall
+
+  tab.click("Start a new winter")
+  wait(400ms)
+  expect tab.texts(css("#river h2, #grains strong, #bags strong")) == ["Flood 1 of 3", "0", "36"]
+}
+
 test "a pause holds the river still, but bags can be laid" {
   set_time_limit(480s)
   tab = open_valley()
@@ -395,7 +454,7 @@ test "caps on every weak spot glow with the strain, until one is blown off" {
 
   wait(4s)
   draw(tab)
-  expect figure(tab, "#bags small:last-of-type") > 0 and figure(tab, "#bags strong") == 32
+  expect figure(tab, "#bags small:nth-of-type(2)") > 0 and figure(tab, "#bags strong") == 32
   expect count_in(tab, (84, -5), (87, -2), seen => is_red(seen) and seen.r > 160) == 0
 }
 

@@ -19,7 +19,7 @@ pub table Pace | label: Str | speed: F64 {
   hurried      | "Hurry"    | 4.0
 }
 
-pub type Request = order(Order) | go_on(Way)
+pub type Request = order(Order) | fill(Outlet) | go_on(Way)
 
 var screen: HTMLCanvasElement? = none
 pub var has_gpu: Bool? = none
@@ -100,7 +100,7 @@ task play {
       if replace(edit gpus_used, @gpus_found) != @gpus_found { shown.move_to_new_gpu() }
       advance(edit winter, edit shown, seconds)
       graphics.resize_to_display(canvas)
-      shown.draw(canvas, winter.world, if winter.world.phase is :flooding { @aim } else { none })
+      shown.draw(canvas, winter.world, if winter.world.takes_orders() { @aim } else { none })
     }
   }
 }
@@ -109,6 +109,7 @@ fn advance(edit winter: Season, edit picture: Scene, real_seconds: F64) {
   for request in replace(edit @waiting, []) {
     match request {
       :order(order) => winter.obey(order)
+      :fill(outlet) => winter.fill(outlet)
       :go_on(way) => go_on(edit winter, edit picture, way)
     }
   }

@@ -10,7 +10,7 @@ pub view Heading(now: Report) {
     <div class="story">
       <h1>"Sandbags and Sand Boils"</h1>
       <p role="status">{now.news}</p>
-      if now.phase is :flooding {
+      if now.takes_orders {
         <small>"Click the field or the crest to lay a bag. Right-click takes one back."</small>
       }
       <Controls now={now}/>
@@ -63,6 +63,7 @@ view Figures(now: Report) {
       <strong>"{now.stock.pile}"</strong>
       <small>"{now.stock.stacks.sum()} laid"</small>
       <small>"{now.stock.torn} torn"</small>
+      <small>"{now.stock.buried} buried"</small>
     </section>
   </div>
 }
@@ -94,6 +95,17 @@ view BoilPost(now: Report, boil: BoilReport) {
     <p>{boil.tunnel else boil.condition.label}</p>
     <small>{boil.grains.with_noun("grain", "grains")}</small>
     <footer>
+      if now.offers_fill {
+        <button
+          class="fill"
+          aria-label="Fill the {name}"
+          data-tip="Bury a bag to fill this tunnel, from its far end."
+          disabled={not boil.can_fill}
+          on.click={game.ask(:fill(boil.outlet))}
+        >
+          "Fill"
+        </button>
+      }
       <OrderButton now={now} order={:ring(boil.outlet)} label="Ring the {name}">"Ring"</OrderButton>
       <OrderButton now={now} order={:lay(boil.outlet.slot())} label="Cap the {name}">
         "Cap"
@@ -116,7 +128,7 @@ view OrderButton(now: Report, order: Order, label: Str, children: view()) {
   <button
     aria-label={label}
     data-tip={tip_for(order)}
-    disabled={now.phase is not :flooding or not order.would_change(now.stock)}
+    disabled={not now.takes_orders or not order.would_change(now.stock)}
     on.click={game.give(order)}
   >
     children()

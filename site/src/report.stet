@@ -1,5 +1,6 @@
 // What the page says about the valley, in words and figures.
 import ./bags
+import ./filling
 import ./flood { FloodNumber, flood_count }
 import ./layout { Outlet }
 import ./season { Way }
@@ -7,6 +8,8 @@ import ./tracing
 import ./valley { Phase, Valley }
 
 const meters_per_cell = 0.2
+
+const fill_advice = "Each Fill buries one bag, and packs up to {in_meters(F64(filling.cells_per_press))} of tunnel with sand from the heaps."
 
 // Less water than this at the house is only a puddle.
 const flooded_depth = 0.25
@@ -48,6 +51,8 @@ pub data Report {
   heaped: Int,
   boils: List<BoilReport>,
   news: Text,
+  takes_orders: Bool,
+  offers_fill: Bool,
   ways_on: List<Way>,
 }
 
@@ -92,6 +97,8 @@ pub fn Report.new(world: Valley) -> Report {
     heaped: world.ground.heaps.sum(),
     boils: Outlet.all.map(outlet => boil_report(world, outlet)),
     news: news(world),
+    takes_orders: world.takes_orders(),
+    offers_fill: world.is_between_floods(),
     ways_on: season.ways_on(world),
   }
 }
@@ -151,7 +158,7 @@ fn news(world: Valley) -> Text {
     :lost(:overtopped) => "The bank has fallen. The river came over the top of it."
     :held if world.flood.number == flood_count =>
       "You held the winter's last flood. {close_call(world)}"
-    :held => "The bank held. {close_call(world)}"
+    :held => "The bank held. {close_call(world)} {fill_advice}"
   }
 }
 

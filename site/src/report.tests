@@ -67,13 +67,17 @@ test "the cards give their tunnels' lengths by night, and not before" {
     == ["22.00 m of tunnel", "No tunnel", "No tunnel", "0.80 m of tunnel"]
 }
 
+pub const about_fill =
+  "Each Fill buries one bag, and packs up to 4.00 m of tunnel with sand from the heaps."
+
 test "after a win, the page gives the straight line from the nearest hollow to the riverbed" {
   set_time_limit(240s)
   (seed, courses, meters) = each((19, 0, "2.13"), (36, 0, "0.80"), (44, 2, "4.53"), (59, 2, "0.72"))
   var world = Valley(u16(seed), 1)
   for _ in 0..courses { world.bags.raise_ring(:toe) }
   run_until(edit world, now => now.phase is not :flooding)
-  expect news(world) == "The bank held. The nearest tunnel stopped {meters} m short of the river."
+  expect news(world)
+    == "The bank held. The nearest tunnel stopped {meters} m short of the river. {about_fill}"
 }
 
 test "the advice follows a flood that's left alone, until a tunnel brings the bank down" {
@@ -197,4 +201,5 @@ test "as the last flood falls, the crest needs no bags, and then the winter is o
 
   run_until(edit world, now => now.phase.is_night())
   expect news(world).starts_with("You held the winter's last flood.")
+  expect not news(world).contains("Fill") and not Report(world).offers_fill
 }

@@ -430,7 +430,8 @@ test "round the riverbed's end, a tunnel either brings the bank down or is told 
   end_flood(edit valley)
   expect Report(valley).news == match meters {
     none => "A tunnel has reached the river. The bank is going!"
-    some(gap) => "The bank held. The nearest tunnel stopped {gap} m short of the river."
+    some(gap) =>
+      "The bank held. The nearest tunnel stopped {gap} m short of the river. {report.about_fill}"
   }
 }
 
@@ -440,7 +441,7 @@ fn expect_true_ending(take valley: Valley) {
   expect valley.phase == (if meters <= 0.4 { :collapsing(:undermined) } else { :held })
   if valley.phase is :held {
     expect Report(valley).news
-      == "The bank held. The nearest tunnel stopped {meters.to_fixed(2)} m short of the river."
+      == "The bank held. The nearest tunnel stopped {meters.to_fixed(2)} m short of the river. {report.about_fill}"
   }
 }
 

@@ -26,7 +26,12 @@ pub fn Grains.new(ground: Sand) -> Grains {
 pub fn Grains.follow(edit self, ground: Sand, seconds: F32) {
   @swim(ground, seconds)
   for edit spout in @spouts { spout.age += seconds }
-  @spouts.retain(spout => spout.age < climb_seconds + fall_seconds)
+
+  // Fill takes from the top of a heap, which may be a grain that hasn't landed yet.
+  @spouts.retain(
+    spout => spout.age < climb_seconds + fall_seconds
+      and spout.number < ground.heaps[Int(spout.outlet)]
+  )
   for outlet in Outlet.all {
     heap = ground.heaps[Int(outlet)]
     for number in replace(edit @spouted[Int(outlet)], heap)..heap {

@@ -1,3 +1,5 @@
+import ../digging
+import ../filling
 import ../valley { Valley }
 
 test "the picture has a place for every missing grain, on the move or in a heap" {
@@ -22,4 +24,15 @@ test "a picture that starts from old damage has its grains in place, and throws 
     grain = carried else continue
     expect shown.swimming.get(grain.number) is some(at) and (at - center_of(cell)).length() < 0.3
   }
+}
+
+test "a Fill takes its grains out of the picture at once, even those that are still in the air" {
+  var ground = digging.with_bursts([:toe]), shown = Grains(ground)
+  digging.dig(edit ground, (85, 0), (64, 0))
+  shown.follow(ground, 0)
+  expect shown.places().size == 63
+
+  filling.fill(edit ground, :toe)
+  shown.follow(ground, 0)
+  expect shown.places().size == 3 and shown.heap_height(:toe) == 0
 }
