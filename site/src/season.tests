@@ -223,3 +223,51 @@ test "Try again goes back to the very step in which the bank held, however long 
   expect (season.world.phase, season.world.phase_seconds) == (:held, 0.0)
   expect season.world.bags.pile == 36
 }
+
+// Each night the stump's ring is taken up, to pay for up to five Fills, which dawn makes good.
+fn play_winter(uses_fill: Bool, courses: [Int]) -> Season {
+  var season = at_nightfall(1, courses)
+  while season.world.is_between_floods() {
+    season.obey(:clear(:stump))
+    for outlet in Outlet.all {
+      while uses_fill and season.world.bags.buried < 5 and season.world.can_fill(outlet) {
+        season.fill(outlet)
+      }
+    }
+
+    expect season.go_on(:next_flood, 9)
+    season.obey(:raise_crest)
+    build_rings(edit season, [0, 0, 0, courses[3]])
+    run_to_night(edit season)
+  }
+
+  season
+}
+
+test "rings, crest bags and Fills hold a whole winter, and then only a new one is offered" {
+  set_time_limit(480s)
+  var season = play_winter(true, [5, 5, 4, 3])
+  expect (season.world.flood.number, season.world.phase) == (3, :held)
+  expect_orders_do_nothing(season)
+
+  // This plan has emptied the pile, so they're tried with bags to spare as well.
+  Order.clear(:stump).carry_out(edit season.world.bags)
+  expect_orders_do_nothing(season)
+  expect ways_on(season.world) == [:new_winter]
+  for way in [Way.next_flood, :try_again] { expect not season.go_on(way, 9) }
+}
+
+test "the same plan without its Fills loses the second flood" {
+  set_time_limit(480s)
+  season = play_winter(false, [5, 5, 4, 3])
+  expect (season.world.flood.number, season.world.phase) == (2, :lost(:undermined))
+}
+
+test "after the last flood is lost, Try again goes back to the second night" {
+  set_time_limit(480s)
+  var season = play_winter(true, [6, 5, 4, 2])
+  expect (season.world.flood.number, season.world.phase) == (3, :lost(:undermined))
+  expect season.go_on(:try_again, 9)
+  expect (season.world.flood.number, season.world.phase) == (2, :held)
+  expect season.world.bags.buried == 0 and season.world.bags.stacks[17] == 1
+}
