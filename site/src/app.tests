@@ -428,6 +428,24 @@ test "by night, Fill shortens the light, and Try again undoes it after the next 
   expect tab.texts(css("#river h2, #grains strong, #bags strong")) == ["Flood 1 of 3", "0", "36"]
 }
 
+test "a big heap is there at dawn, inside the ring that was built round it by night" {
+  set_time_limit(900s)
+  tab = open_valley()
+  for name in ["bank toe", "fence post"] {
+    for _ in 0..4 { tab.click("Ring the {name}") }
+  }
+
+  tab.click("Hurry")
+  wait(22s)
+  for _ in 0..4 { tab.click("Ring the molehill") }
+  tab.click("Next flood")
+  wait(3s)
+  draw(tab)
+  expect tab.texts(css(".at-molehill small")) == ["502 grains"]
+  expect is_sand(color(tab, 118.5, 6.0)) and is_sand(color(tab, 124.5, 6.0))
+  expect is_green(color(tab, 112.5, 1.0)) and is_green(color(tab, 130.5, 1.0))
+}
+
 test "a pause holds the river still, but bags can be laid" {
   set_time_limit(480s)
   tab = open_valley()

@@ -4,6 +4,7 @@ import graphics { RenderPass }
 import shading { Quad, Vec2, random, rgb, saturate, smoothstep, vec2 }
 import ../layout { Outlet }
 import ../sand { Sand }
+import ./heaps { Heaps }
 import ./staging { Stage, center_of, crack_x, sand_top }
 
 const climb_seconds: F32 = 0.5
@@ -50,10 +51,9 @@ fn Grains.swim(edit self, ground: Sand, seconds: F32) {
   }
 }
 
-// A heap's area in the picture is in proportion to the grains that have landed on it.
-pub fn Grains.heap_height(self, outlet: Outlet) -> F32 {
-  landed = @spouted[Int(outlet)] - @spouts.count(spout => spout.outlet == outlet)
-  F32(landed).sqrt() * 0.22
+// How many grains have landed on each outlet's heap.
+pub fn Grains.landed(self) -> List<Int> {
+  Outlet.all.map(outlet => @spouted[Int(outlet)] - @spouts.count(spout => spout.outlet == outlet))
 }
 
 fn Spout.place(self, heap_height: F32) -> Vec2 {
@@ -69,14 +69,13 @@ fn Spout.place(self, heap_height: F32) -> Vec2 {
   vec2(staging.middle_of(@outlet) + throw * flown, heap_height + leap - slope)
 }
 
-fn Grains.places(self) -> List<Vec2> {
-  heights = Outlet.all.map(outlet => @heap_height(outlet))
-  @swimming.values() + @spouts.map(spout => spout.place(heights[Int(spout.outlet)]))
+fn Grains.places(self, heaps: Heaps) -> List<Vec2> {
+  @swimming.values() + @spouts.map(spout => spout.place(heaps.height(spout.outlet)))
 }
 
-pub fn Grains.draw(self, edit pass: RenderPass, stage: Stage) {
+pub fn Grains.draw(self, edit pass: RenderPass, stage: Stage, heaps: Heaps) {
   pass.draw_quads(
-    gpu.Buffer.of(@places()),
+    gpu.Buffer.of(@places(heaps)),
     :alpha,
     place => Quad.square(place, 0.6),
     (pixel, place) => {

@@ -8,6 +8,7 @@ import ../valley { Valley }
 import ./currents { Currents }
 import ./earth
 import ./grains { Grains }
+import ./heaps { Heaps }
 import ./props
 import ./sacks { Sacks }
 import ./sky
@@ -89,18 +90,19 @@ fn Scene.draw_layers(
   world: Valley,
   aim: Slot?,
 ) {
+  heaps = Heaps(world, @grains.landed())
   boils =
-    gpu.Buffer.of(Outlet.all.map(outlet => Spring(world, outlet, @grains.heap_height(outlet))))
+    gpu.Buffer.of(Outlet.all.map(outlet => Spring(world, outlet, heaps.height(outlet))))
   sky.draw(edit pass, stage)
   props.draw(edit pass, stage, world)
   sky.draw_rain(edit pass, stage)
   sacks.draw(edit pass, stage, sacks.far_sacks(world))
   water.draw(edit pass, stage, @survey)
   earth.draw(edit pass, stage, @survey)
-  springs.draw_heaps(edit pass, stage, boils)
+  heaps.draw(edit pass, stage, world)
   @currents.draw(edit pass, stage, @survey)
   springs.draw_water(edit pass, stage, boils)
   sacks.draw(edit pass, stage, @bags.near_sacks(world, aim))
   if @lit_reach > 0 { tunnels.draw(edit pass, stage, world.ground, @lit_reach) }
-  @grains.draw(edit pass, stage)
+  @grains.draw(edit pass, stage, heaps)
 }

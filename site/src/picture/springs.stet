@@ -1,4 +1,4 @@
-// The weak spots: the water that climbs each crack, the boil on top of it and its heap of sand.
+// The weak spots: the water that climbs each crack, and the boil on top of it.
 import gpu
 import graphics { RenderPass }
 import shading { Quad, Rgba, Vec2, abs, exp, mix, noise, rgb, saturate, sin, smoothstep, vec2 }
@@ -35,15 +35,6 @@ fn Spring.quad(self) -> Quad {
   box_quad(vec2(@x - 18, sand_top - 1), vec2(@x + 18, max(@pool, @heap) + 4))
 }
 
-pub fn draw_heaps(edit pass: RenderPass, stage: Stage, springs: gpu.Buffer<Spring>) {
-  pass.draw_quads(
-    springs,
-    :alpha,
-    spring => spring.quad(),
-    (pixel, spring) => spring.heap_at(pixel.position_2d(), stage),
-  )
-}
-
 pub fn draw_water(edit pass: RenderPass, stage: Stage, springs: gpu.Buffer<Spring>) {
   pass.draw_quads(
     springs,
@@ -53,17 +44,6 @@ pub fn draw_water(edit pass: RenderPass, stage: Stage, springs: gpu.Buffer<Sprin
       at = pixel.position_2d()
       if at.y < spring.heap - 0.2 { spring.crack_at(at, stage) } else { spring.boil_at(at, stage) }
     },
-  )
-}
-
-fn Spring.heap_at(self, at: Vec2, stage: Stage) -> Rgba {
-  from_rim = max(abs(at.x - @x) - 1.3, 0)
-  under = @heap * saturate(1 - from_rim / (@heap * 2.4 + 0.1)).pow(1.4) - at.y - 0.1
-  texture = 0.7 + sin(under * 9) * 0.06 + noise(at * 5) * 0.3 + smoothstep(0.5, 0, under) * 0.25
-  color = rgb(1, 0.62, 0.2).mix(rgb(0.62, 0.47, 0.2), smoothstep(0.2, -0.2, at.y - @pool))
-  stage.lit(color * texture).with_alpha(
-    stage.cover(max(-under, -0.3 - at.y)) * saturate(@heap)
-      * smoothstep(0.5, -0.5, from_rim - @heap * 2.4)
   )
 }
 
