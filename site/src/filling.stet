@@ -1,22 +1,126 @@
 // Chooses which cells one press of Fill packs with sand. Sand decides whether each is allowed.
-import ./layout { Cell, Outlet, column_of, squared_gap_to_river }
-import ./sand { Sand }
-import ./tracing
+import ./layout { Cell, Outlet, cell_count, column_of, squared_gap_to_river }
+import ./sand { Sand, has_grains_for, is_untouched, is_whole }
+import ./tracing { depth, digger_of, is_in_tunnel }
 
 pub const cells_per_press = 20
 
 // A tunnel's cells from the farthest along it, then the nearest to the riverbed, then the leftmost.
 fn queue(ground: Sand, outlet: Outlet) -> List<Cell> {
+  claim every cell: Cell { result.has(cell) == is_in_tunnel(ground, outlet, cell) }
+  claim every i, a in result {
+    every j, b in result {
+      if i < j { goes_before(ground, a, b) }
+    }
+  }
+
   tracing.tunnel(ground, outlet)
     .sorted_by(cell => (-ground.reach_of(cell), squared_gap_to_river(cell), column_of(cell)))
 }
 
 pub fn can_fill(ground: Sand, outlet: Outlet) -> Bool {
+  claim result == is_fillable(ground, outlet)
+
   queue(ground, outlet).first() is some(cell) and ground.can_refill(cell)
 }
 
 pub fn fill(edit ground: Sand, outlet: Outlet) {
-  for done, cell in queue(ground, outlet) {
+  claim is_filled(old ground, ground, outlet)
+  claim (ground.put_back > old ground.put_back) == is_fillable(old ground, outlet)
+
+  // No hollow is cut off from its outlet, or handed to another.
+  claim every cell: Cell {
+    ground.reach[cell] is none or digger_of(ground, cell) == digger_of(old ground, cell)
+  }
+
+  cells = queue(ground, outlet)
+  for done, cell in cells {
+    invariant done <= cells_per_press and ground.put_back == old ground.put_back + done * 3
+    invariant every at, other in cells {
+      if at < done { is_whole(ground, other) } else { is_untouched(old ground, ground, other) }
+    }
+
+    invariant every other: Cell { cells.has(other) or is_untouched(old ground, ground, other) }
+    invariant tracing.keeps_ways_out(old ground, ground)
+    invariant sand.is_drawn_in_order(old ground.heaps, ground.heaps, outlet)
+    invariant ground.lifted == old ground.lifted and identical(ground.soil, old ground.soil)
+    invariant done > 0 or identical(ground, old ground)
+    invariant done == 0 or is_fillable(old ground, outlet)
+
+    proof keeps_diggers(old ground, ground)
+    prove is_next(ground, outlet, cell)
+    proof next_cell_decides(ground, outlet, cell)
     if done == cells_per_press or not ground.refill(cell, outlet) { break }
   }
+
+  proof keeps_diggers(old ground, ground)
+}
+
+proof fn keeps_diggers(before: Sand, after: Sand) {
+  require tracing.keeps_ways_out(before, after)
+  claim every cell: Cell {
+    after.reach[cell] is none or digger_of(after, cell) == digger_of(before, cell)
+  } by {
+    tracing.keeps_digger(before, after, cell)
+  }
+}
+
+// A hollow whose way out was through the next cell would be farther along the same tunnel. So Sand
+// only ever refuses that cell for want of grains.
+proof fn next_cell_decides(ground: Sand, outlet: Outlet, cell: Cell) {
+  require is_next(ground, outlet, cell)
+  claim sand.is_dead_end(ground, cell)
+  claim is_fillable(ground, outlet) == has_grains_for(ground, cell)
+
+  prove every other: Cell {
+    ground.way_out(other) != cell or is_in_tunnel(ground, outlet, other)
+  }
+}
+
+// The rest of this file defines the words that the claims use.
+
+spec fn goes_before(ground: Sand, a: Cell, b: Cell) -> Bool {
+  if depth(ground, a) != depth(ground, b) { return depth(ground, a) > depth(ground, b) }
+  (gap_a, gap_b) = (squared_gap_to_river(a), squared_gap_to_river(b))
+  if gap_a != gap_b { gap_a < gap_b } else { a / 30 < b / 30 }
+}
+
+spec fn is_next(ground: Sand, outlet: Outlet, cell: Cell) -> Bool {
+  is_in_tunnel(ground, outlet, cell) and every other: Cell {
+    other == cell or not is_in_tunnel(ground, outlet, other) or goes_before(ground, cell, other)
+  }
+}
+
+pub spec fn is_fillable(ground: Sand, outlet: Outlet) -> Bool {
+  any cell: Cell {
+    is_next(ground, outlet, cell) and has_grains_for(ground, cell)
+  }
+}
+
+// Up to 20 cells of this tunnel are whole again, the first ones in its order, and nothing else has
+// changed but the heaps. It's only fewer if the next cell can't be filled.
+pub spec fn is_filled(before: Sand, after: Sand, outlet: Outlet) -> Bool {
+  is_only_the_tunnel = every cell: Cell {
+    is_untouched(before, after, cell)
+      or (is_in_tunnel(before, outlet, cell) and is_whole(after, cell))
+  }
+
+  is_in_order = every filled: Cell {
+    every left: Cell {
+      if before.is_open(filled)
+          and not after.is_open(filled)
+          and is_in_tunnel(before, outlet, left)
+          and after.is_open(left) {
+        goes_before(before, filled, left)
+      }
+    }
+  }
+
+  grains = after.put_back - before.put_back
+  is_only_the_tunnel
+    and is_in_order
+    and (grains == 20 * 3 or (0 <= grains < 20 * 3 and not is_fillable(after, outlet)))
+    and sand.is_drawn_in_order(before.heaps, after.heaps, outlet)
+    and after.lifted == before.lifted
+    and identical(after.soil, before.soil)
 }

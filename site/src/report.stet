@@ -83,6 +83,20 @@ pub fn Report.new(world: Valley) -> Report {
         and (world.bags.stacks[card.outlet.slot()] > 0 or not world.ground.has_burst(card.outlet)))
   }
 
+  claim every card in result.boils {
+    (card.tunnel is not none) == (world.phase is :held | :lost(_))
+  }
+
+  // Fill is enabled just when a press would fill something.
+  claim every card in result.boils {
+    card.can_fill
+      == (result.offers_fill
+        and world.bags.pile > 0
+        and filling.is_fillable(world.ground, card.outlet))
+  }
+
+  claim result.offers_fill == (world.phase is :held and world.flood.number <= 2)
+
   Report {
     number: world.flood.number,
     phase: world.phase,

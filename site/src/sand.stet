@@ -82,8 +82,36 @@ pub fn Sand.reach_of(self, cell: Cell) -> Int { @reach[cell] else panic("the cel
 
 // The next cell toward an outlet. Solid ground has none, and nor has a throat that burst.
 pub fn Sand.way_out(self, cell: Cell) -> Cell? {
+  claim (result is none) == (@reach[cell] is none or @reach[cell] == 0)
+  claim if result is some(next) {
+    are_adjacent(cell, next) and @reach[cell] is some(steps) and @reach[next] == steps - 1
+  }
+
+  // Of several, it's the first of those to the left, to the right, above and below.
+  claim if result is some(next) {
+    every other in 0..cell_count {
+      if are_adjacent(cell, other) and @reach[other] == @reach[next] {
+        turn(cell, next) <= turn(cell, other)
+      }
+    }
+  }
+
   steps = try @reach[cell]
-  layout.neighbors(cell).first_where(next => @reach[next] == steps - 1)
+  for side in layout.Side.all {
+    if layout.neighbor(cell, side) is some(next) and @reach[next] == steps - 1 { return next }
+  }
+
+  none
+}
+
+spec fn turn(cell: Cell, next: Cell) -> Int {
+  if (next - cell).abs() == layout.rows {
+    if next < cell { 0 } else { 1 }
+  } else if next < cell {
+    2
+  } else {
+    3
+  }
 }
 
 pub fn Sand.grains_in_water(self) -> Int { @carried.count(grain => grain is not none) }
@@ -220,6 +248,10 @@ pub fn Sand.refill(edit self, cell: Cell, outlet: Outlet) -> Bool {
   claim result or identical(self, old self)
   claim if result { is_whole(self, cell) and @put_back == old @put_back + 3 }
   claim every other in 0..cell_count { other == cell or is_untouched(old self, self, other) }
+  claim every other in 0..cell_count {
+    other == cell or @way_out(other) == (old self).way_out(other)
+  }
+
   claim is_drawn_in_order(old @heaps, @heaps, outlet)
   claim @lifted == old @lifted and identical(@soil, old @soil)
 

@@ -43,6 +43,9 @@ pub fn Season.new(seed: u16) -> Season {
 }
 
 pub fn Season.advance(edit self, seconds: F64) {
+  // Time alone never puts a grain back.
+  claim every cell, was in old @world.ground.missing { @world.ground.missing[cell] >= was }
+
   @unspent += seconds
   while @unspent >= step_seconds {
     @step()
@@ -114,6 +117,7 @@ pub fn Season.go_on(edit self, way: Way, seed: u16) -> Bool {
         and @world.phase is :flooding
         and @world.bags.pile == 36
         and @world.ground.lifted == 0
+        and @world.ground.missing.sum() == 0
         and identical(@checkpoint, @world)
         and not @has_moved_a_bag
     }

@@ -83,7 +83,19 @@ pub fn Valley.can_fill(self, outlet: Outlet) -> Bool {
 
 // One press of Fill. Returns false if it did nothing.
 pub fn Valley.fill(edit self, outlet: Outlet) -> Bool {
+  spec is_night_shift = old @phase is :held and old @flood.number <= 2
+
+  claim result
+    == (is_night_shift and old @bags.pile > 0 and filling.is_fillable(old @ground, outlet))
   claim result or identical(self, old self)
+  claim if result {
+    filling.is_filled(old @ground, @ground, outlet)
+      and @ground.put_back > old @ground.put_back
+      and @bags.pile == old @bags.pile - 1
+      and @bags.buried == old @bags.buried + 1
+      and @bags.stacks == old @bags.stacks
+  }
+
   claim identical(self, Valley { ..old self, bags: @bags, ground: @ground, seepage: @seepage })
 
   if not @can_fill(outlet) { return false }

@@ -91,8 +91,7 @@ fn Scene.draw_layers(
   aim: Slot?,
 ) {
   heaps = Heaps(world, @grains.landed())
-  boils =
-    gpu.Buffer.of(Outlet.all.map(outlet => Spring(world, outlet, heaps.height(outlet))))
+  boils = gpu.Buffer.of(Outlet.all.map(outlet => Spring(world, outlet, heaps.height(outlet))))
   sky.draw(edit pass, stage)
   props.draw(edit pass, stage, world)
   sky.draw_rain(edit pass, stage)
