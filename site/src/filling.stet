@@ -21,7 +21,11 @@ fn queue(ground: Sand, outlet: Outlet) -> List<Cell> {
 pub fn can_fill(ground: Sand, outlet: Outlet) -> Bool {
   claim result == is_fillable(ground, outlet)
 
-  queue(ground, outlet).first() is some(cell) and ground.can_refill(cell)
+  cell = queue(ground, outlet).first() else return false
+
+  // The cell that's first in the queue settles the answer.
+  proof next_cell_decides(ground, outlet, cell)
+  ground.can_refill(cell)
 }
 
 pub fn fill(edit ground: Sand, outlet: Outlet) {
@@ -71,10 +75,6 @@ proof fn next_cell_decides(ground: Sand, outlet: Outlet, cell: Cell) {
   require is_next(ground, outlet, cell)
   claim sand.is_dead_end(ground, cell)
   claim is_fillable(ground, outlet) == has_grains_for(ground, cell)
-
-  prove every other: Cell {
-    ground.way_out(other) != cell or is_in_tunnel(ground, outlet, other)
-  }
 }
 
 // The rest of this file defines the words that the claims use.

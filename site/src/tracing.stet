@@ -1,5 +1,5 @@
-// Traces each hollow back to the outlet that its tunnel began at. The light and the cards both go
-// by this.
+// Traces each hollow back to the outlet that its tunnel began at. The light, the cards and Fill all
+// go by this.
 import ./layout { Cell, Outlet, cell_count }
 import ./sand { Sand }
 
