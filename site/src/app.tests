@@ -348,6 +348,8 @@ test "without a GPU, the page says what it needs" {
   expect tab.is_visible("This page needs WebGPU.")
 }
 
+fn is_dark_red(seen: Rgb) -> Bool { seen.r > seen.g + 20 and seen.r > seen.b + 20 }
+
 fn ways_on(tab: BrowserTab) -> List<Text> { tab.texts(css(".story .row > button")) }
 
 test "rings hold the first flood, and the next one is higher than the bank" {
@@ -362,6 +364,12 @@ test "rings hold the first flood, and the next one is higher than the bank" {
   expect tab.has_text(css(".story p"), "The bank held. The nearest tunnel stopped")
   expect tab.attribute("Play", "aria-pressed") == "true"
   expect ways_on(tab) == ["Next flood", "Start a new winter"]
+  expect tab.texts(css("#river small, #crest.urgent p")) == ["Next crests at 3.72 m", "Too low"]
+
+  // The gauge's arrow has moved up from 17 cells to 18.6.
+  draw(tab)
+  expect is_dark_red(color(tab, 29.0, 18.6)) and not is_dark_red(color(tab, 29.0, 17.0))
+
   missing = figure(tab, "#grains strong")
   tab.click("Next flood")
   wait(400ms)

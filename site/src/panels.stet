@@ -45,7 +45,7 @@ view Figures(now: Report) {
     <section id="river">
       <h2>"Flood {now.number} of {flood_count}"</h2>
       <strong>{now.river}</strong>
-      <small>"Crests at {now.forecast}"</small>
+      <small>{now.forecast}</small>
       <progress
         aria-label="How much of the flood has passed"
         max="100"

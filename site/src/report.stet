@@ -102,7 +102,7 @@ pub fn Report.new(world: Valley) -> Report {
     phase: world.phase,
     percent_passed: (world.flood.seconds / flood.flood_seconds * 100.0).to_int_clamped(0, 100),
     river: in_meters(world.river_level),
-    forecast: in_meters(world.flood.crest()),
+    forecast: forecast(world),
     bank_top: in_meters(bank_top(world)),
     crest: crest_of(world),
     stock: world.bags,
@@ -119,6 +119,11 @@ pub fn Report.new(world: Valley) -> Report {
 
 fn in_meters(cells: F64) -> Text { "{(cells * meters_per_cell).to_fixed(2)} m" }
 
+fn forecast(world: Valley) -> Text {
+  height = in_meters(world.forecast().crest())
+  if world.is_between_floods() { "Next crests at {height}" } else { "Crests at {height}" }
+}
+
 fn bank_top(world: Valley) -> F64 {
   var top = 0.0
   for column in layout.crest_start..layout.crest_end {
@@ -130,7 +135,7 @@ fn bank_top(world: Valley) -> F64 {
 
 fn crest_of(world: Valley) -> Crest {
   if world.phase is :collapsing(_) | :lost(_) { return :fallen }
-  if bank_top(world) < world.flood.highest_to_come() { :too_low } else { :high_enough }
+  if bank_top(world) < world.forecast().highest_to_come() { :too_low } else { :high_enough }
 }
 
 fn boil_report(world: Valley, outlet: Outlet) -> BoilReport {

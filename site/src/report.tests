@@ -39,7 +39,7 @@ test "the last flood needs two bags on the crest, one on top of the other" {
   var world = Valley(1, 3)
   world.bags.lay(16)
   world.bags.lay(18)
-  expect Report(world).bank_top == "3.95 m" and Report(world).forecast == "4.00 m"
+  expect Report(world).bank_top == "3.95 m" and Report(world).forecast == "Crests at 4.00 m"
   expect Report(world).news == "This flood will be higher than the bank. Raise the crest."
 
   world.bags.lay(18)
@@ -202,4 +202,5 @@ test "as the last flood falls, the crest needs no bags, and then the winter is o
   run_until(edit world, now => now.phase.is_night())
   expect news(world).starts_with("You held the winter's last flood.")
   expect not news(world).contains("Fill") and not Report(world).offers_fill
+  expect (Report(world).crest, Report(world).forecast) == (:high_enough, "Crests at 4.00 m")
 }

@@ -271,3 +271,32 @@ test "after the last flood is lost, Try again goes back to the second night" {
   expect (season.world.flood.number, season.world.phase) == (2, :held)
   expect season.world.bags.buried == 0 and season.world.bags.stacks[17] == 1
 }
+
+fn crest_and_forecast(season: Season) -> (Str, Text) {
+  (Report(season.world).crest.label, Report(season.world).forecast)
+}
+
+test "between floods, the crest's card and the forecast are about the coming one" {
+  set_time_limit(240s)
+  var season = at_nightfall(36, [])
+  expect crest_and_forecast(season) == ("Too low", "Next crests at 3.72 m")
+  season.obey(:raise_crest)
+  expect crest_and_forecast(season) == ("High enough", "Next crests at 3.72 m")
+  expect season.go_on(:next_flood, 9)
+  expect crest_and_forecast(season) == ("High enough", "Crests at 3.72 m")
+
+  // No flood follows one that's lost.
+  run_to_night(edit season)
+  expect crest_and_forecast(season) == ("Fallen", "Crests at 3.72 m")
+}
+
+test "the bag that held the second flood is too low for the third" {
+  set_time_limit(240s)
+  var season = Season { ..Season(5), world: Valley(5, 2) }
+  season.obey(:raise_crest)
+  build_rings(edit season, [6, 5, 4, 2])
+  run_to_night(edit season)
+  expect crest_and_forecast(season) == ("Too low", "Next crests at 4.00 m")
+  season.obey(:raise_crest)
+  expect crest_and_forecast(season) == ("High enough", "Next crests at 4.00 m")
+}

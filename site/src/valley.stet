@@ -75,6 +75,17 @@ pub fn Valley.new(seed: u16, number: FloodNumber) -> Valley {
 // The night after a flood that was held, with another still to come.
 pub fn Valley.is_between_floods(self) -> Bool { @phase is :held and @flood.number < flood_count }
 
+// The flood to get ready for. Between floods that's the next one, which hasn't begun to rise.
+pub fn Valley.forecast(self) -> Flood {
+  claim if @phase is :held and @flood.number <= 2 {
+    result.number == @flood.number + 1 and result.seconds == 0.0
+  } else {
+    identical(result, @flood)
+  }
+
+  if @is_between_floods() { Flood { number: @flood.number + 1 } } else { @flood }
+}
+
 pub fn Valley.takes_orders(self) -> Bool { @phase is :flooding or @is_between_floods() }
 
 pub fn Valley.can_fill(self, outlet: Outlet) -> Bool {

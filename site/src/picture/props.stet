@@ -44,7 +44,7 @@ fn sheep(world: Valley, stage: Stage, number: F32) -> Prop {
 }
 
 fn on_the_river(world: Valley, stage: Stage) -> List<Prop> {
-  var found: List<Prop> = [Prop { drawing: :gauge, at: vec2(27, F32(world.flood.crest())) }]
+  var found: List<Prop> = [Prop { drawing: :gauge, at: vec2(27, F32(world.forecast().crest())) }]
   found.push(Prop { drawing: :boat, at: vec2(18, afloat(world, stage, 18)) })
   for column in [3, 7] {
     found.push(Prop { drawing: :duck, at: vec2(F32(column), afloat(world, stage, column)) })
