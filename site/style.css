@@ -55,6 +55,9 @@ canvas:focus-visible ~ header #keys { display: block; }
   .posts footer:has(.fill) { display: grid; grid-template-columns: 1fr 1fr; }
 }
 
+/* Fill's tooltip is beside it, clear of the tunnels' lengths. It mustn't block the next button. */
+.floating-panel:is([data-side=left], [data-side=right]) { pointer-events: none; }
+
 /* Each weak spot has the color that its tunnel is lit in. */
 #crest { grid-column: 2; }
 .at-toe { --tone: #ffad45; grid-column: 4; }

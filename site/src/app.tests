@@ -436,6 +436,38 @@ test "by night, Fill shortens the light, and Try again undoes it after the next 
   expect tab.texts(css("#river h2, #grains strong, #bags strong")) == ["Flood 1 of 3", "0", "36"]
 }
 
+fn open_first_night(toe_courses: Int) -> BrowserTab {
+  tab = open_valley()
+  for _ in 0..toe_courses { tab.click("Ring the bank toe") }
+  tab.click("Hurry")
+  wait(21s)
+  tab.click("Pause")
+  tab
+}
+
+test "Fill's tooltip hides no tunnel's length, and blocks no button that it lies over" {
+  set_time_limit(900s)
+  tab = open_first_night(6)
+  tooltip = css("[role=tooltip]")
+  for (width, height) in [(1400, 800), (1024, 768), (390, 800), (900, 420)] {
+    tab.resize(width, height)
+    for name in ["old stump", "fence post", "bank toe"] {
+      tab.hover(css("canvas"))
+      wait(400ms)
+      tab.hover("Fill the {name}")
+      wait(400ms)
+      expect tab.has_text(tooltip, "Bury a bag")
+      tip = tab.bounding_box(tooltip)
+      expect not tab.bounding_boxes(css(".posts p")).any(length => length.overlaps(tip))
+    }
+  }
+
+  expect tab.bounding_box("Cap the bank toe").overlaps(tab.bounding_box(tooltip))
+  tab.click("Cap the bank toe")
+  wait(400ms)
+  expect figure(tab, "#bags strong") == 23
+}
+
 test "a big heap is there at dawn, inside the ring that was built round it by night" {
   set_time_limit(900s)
   tab = open_valley()
