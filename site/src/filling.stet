@@ -1,5 +1,6 @@
-// Chooses which cells one press of Fill packs with sand. Sand decides whether each is allowed.
-import ./layout { Cell, Outlet, cell_count, column_of, squared_gap_to_river }
+// Chooses which cells a press of Fill, or a click on a tunnel, packs with sand. Sand decides
+// whether each is allowed.
+import ./layout { Cell, Outlet, cell_count, column_of, squared_distance, squared_gap_to_river }
 import ./sand { Sand, has_grains_for, is_untouched, is_whole }
 import ./tracing { depth, digger_of, is_in_tunnel }
 
@@ -58,6 +59,26 @@ pub fn fill(edit ground: Sand, outlet: Outlet) {
   }
 
   proof keeps_diggers(old ground, ground)
+}
+
+// Fills the tunnel that `spot` is in from its ends, always taking the one that's nearest to the
+// spot. Returns false if it filled nothing.
+pub fn fill_near(edit ground: Sand, spot: Cell) -> Bool {
+  outlet = tracing.diggers(ground).get(spot) else panic("the spot is hollow")
+  for done in 0..cells_per_press {
+    if not fill_nearest_end(edit ground, outlet, spot) { return done > 0 }
+  }
+
+  true
+}
+
+fn fill_nearest_end(edit ground: Sand, outlet: Outlet, spot: Cell) -> Bool {
+  // Of several as near, this takes the first in the queue.
+  cell = queue(ground, outlet)
+      .filter(cell => ground.is_end(cell))
+      .min_by(cell => squared_distance(cell, spot))
+    else return false
+  ground.refill(cell, outlet)
 }
 
 proof fn keeps_diggers(before: Sand, after: Sand) {

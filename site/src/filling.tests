@@ -82,7 +82,52 @@ test "a filled cell has its old grip, and its grains aren't mistaken for one tha
   expect ground.lift(wall, throat, heads) and ground.carried[throat]?.number == 4
 }
 
-// The rest of this file compares Fill with a slow model, written from the ticket's words.
+// The toe's tunnel has a trunk under the clay, and a branch that goes down from each of `forks`.
+fn branched(forks: [Int], length: Int) -> Sand {
+  var ground = with_bursts([:toe])
+  dig(edit ground, (85, 0), (40, 0))
+  for column in forks { dig(edit ground, (column, 0), (column, length)) }
+  ground
+}
+
+fn filled_by_click(before: Sand, column: Int, row: Int) -> List<(Int, Int)> {
+  var after = copy before
+  expect fill_near(edit after, cell_at(column, row))
+  open_places(before).filter(place => not after.is_open(cell_at(place.0, place.1)))
+}
+
+test "a click on a branch fills it from its end, and then goes on to the next nearest" {
+  expect filled_by_click(branched([60, 70, 78], 15), 70, 3)
+    == List.filled_by(15, k => (70, k + 1)) + List.filled_by(5, k => (78, k + 11))
+}
+
+test "a click on a trunk can't cut it, so it fills from the far end" {
+  expect filled_by_click(branched([], 0), 84, 0) == List.filled_by(20, k => (40 + k, 0))
+}
+
+test "of two ends as near to the spot, a click takes the one that's farther along" {
+  expect filled_by_click(branched([66, 74], 20), 70, 0) == List.filled_by(20, k => (66, k + 1))
+}
+
+test "a click fills none of another tunnel, however near it is" {
+  var ground = with_bursts([:toe, :post])
+  dig(edit ground, (85, 0), (100, 0))
+  dig(edit ground, (103, 0), (101, 0))
+  expect filled_by_click(ground, 101, 0) == [(101, 0), (102, 0)]
+}
+
+test "a click does nothing if the heaps can't fill the nearest end whole" {
+  var ground = with_bursts([:toe])
+  for _ in 0..3 {
+    flush(edit ground, cell_at(85, 0))
+    expect loosen(edit ground, cell_at(84, 0), cell_at(85, 0))
+  }
+
+  before = copy ground
+  expect not fill_near(edit ground, cell_at(84, 0)) and ground == before
+}
+
+// The rest of this file compares filling with a slow model, written from the tickets' words.
 data Model { missing: List<Int>, reach: List<Int?>, adrift: List<Bool>, heaps: List<Int> }
 
 fn model_of(ground: Sand) -> Model {
@@ -94,28 +139,33 @@ fn model_of(ground: Sand) -> Model {
   }
 }
 
-// Walks from a hollow to the throat that burst, looking left, right, up and down at each step.
+// The next cell toward a throat, looking left, right, up and down.
+fn Model.next_out(self, cell: Int) -> Int? {
+  steps = try @reach[cell]
+  [cell - 30, cell + 30, cell - 1, cell + 1].first_where(next => {
+    0 <= next < cell_count and (next % 30 - cell % 30).abs() <= 1 and @reach[next] == steps - 1
+  })
+}
+
+// Walks from a hollow to the throat that burst.
 fn Model.throat_of(self, start: Int) -> Int? {
   var cell = start
-  while (try @reach[cell]) > 0 {
-    steps = try @reach[cell]
-    cell = try [cell - 30, cell + 30, cell - 1, cell + 1].first_where(next => {
-      0 <= next < cell_count and (next % 30 - cell % 30).abs() <= 1 and @reach[next] == steps - 1
-    })
-  }
-
+  while (try @reach[cell]) > 0 { cell = try @next_out(cell) }
   cell
 }
 
-fn Model.fill(edit self, outlet: Outlet) {
+// A click has a `spot`, and the button has none.
+fn Model.fill(edit self, outlet: Outlet, spot: Int? = none) {
   throat = outlet.column * 30
   for _ in 0..20 {
     tunnel = List
       .filled_by(cell_count, cell => cell)
       .filter(cell => cell != throat and @throat_of(cell) == throat)
-    cell = tunnel.min_by(cell => {
+    ways_out = Set.of(tunnel.filter_map(cell => @next_out(cell)))
+    cell = tunnel.filter(cell => spot is none or not ways_out.has(cell)).min_by(cell => {
       (x, y) = (cell / 30, cell % 30)
-      (-(@reach[cell] else 0), max(x - 22, 0).pow(2) + y.pow(2), x)
+      distance = spot.map(at => (x - at / 30).pow(2) + (y - at % 30).pow(2)) else 0
+      (distance, -(@reach[cell] else 0), max(x - 22, 0).pow(2) + y.pow(2), x)
     }) else return
 
     needed = if @adrift[cell] { 2 } else { 3 }
@@ -165,6 +215,35 @@ test "Fill agrees with the model, and leaves every hollow a way to its own outle
       model.fill(outlet)
       expect can_fill(ground, outlet) == (model != before)
       fill(edit ground, outlet)
+      expect model_of(ground) == model
+      for cell in tracing.hollows(ground) {
+        expect model.throat_of(cell) == before.throat_of(cell) and model.throat_of(cell) is not none
+      }
+    }
+  }
+}
+
+type Picks = List<u16> where it.size <= 5
+
+test "a click agrees with the model, and leaves every hollow a way to its own outlet" (
+  seed: u16,
+  bursts: [Outlet; 2],
+  nights: [Picks; 2],
+) {
+  set_time_limit(120s)
+  var ground = with_bursts(bursts), rng = random.new(seed)
+  dig(edit ground, (bursts[0].column, 0), (70 + rng.below(80), 0))
+  for picks in nights {
+    wear(edit ground, edit rng, rng.below(300))
+    for pick in picks {
+      spots = tracing.hollows(ground).filter(cell => ground.reach[cell] != 0)
+      if spots.is_empty() { break }
+      (spot, before) = (spots[Int(pick) % spots.size], model_of(ground))
+      outlet = Outlet.all.first_where(outlet => before.throat_of(spot) == outlet.column * 30)
+        else panic("a hollow has a way out")
+      var model = copy before
+      model.fill(outlet, spot: spot)
+      expect fill_near(edit ground, spot) == (model != before)
       expect model_of(ground) == model
       for cell in tracing.hollows(ground) {
         expect model.throat_of(cell) == before.throat_of(cell) and model.throat_of(cell) is not none

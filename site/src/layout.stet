@@ -45,6 +45,14 @@ pub fn squared_gap_to_river(cell: Cell) -> Int {
   along * along + down * down
 }
 
+// The straight line between two cells' middles, squared.
+pub fn squared_distance(a: Cell, b: Cell) -> Int {
+  claim result == (a / 30 - b / 30) * (a / 30 - b / 30) + (a % 30 - b % 30) * (a % 30 - b % 30)
+
+  (along, down) = (column_of(a) - column_of(b), row_of(a) - row_of(b))
+  along * along + down * down
+}
+
 // The weak spots in the clay, where water can break out.
 pub table Outlet | column: Column | label: Str {
   toe            | 85             | "Bank toe"

@@ -233,12 +233,17 @@ fn Sand.grains_needed(self, cell: Cell) -> Int {
   grains_per_cell - (if @carried[cell] is none { 0 } else { 1 })
 }
 
+// Only a tunnel's ends can be filled without cutting a hollow off.
+pub fn Sand.is_end(self, cell: Cell) -> Bool {
+  claim result == is_dead_end(self, cell)
+
+  @way_out(cell) is not none and layout.neighbors(cell).all(next => @way_out(next) != cell)
+}
+
 pub fn Sand.can_refill(self, cell: Cell) -> Bool {
   claim result == (is_dead_end(self, cell) and has_grains_for(self, cell))
 
-  @way_out(cell) is not none
-    and layout.neighbors(cell).all(next => @way_out(next) != cell)
-    and @heaps.sum() >= @grains_needed(cell)
+  @is_end(cell) and @heaps.sum() >= @grains_needed(cell)
 }
 
 // Tries to make a hollow ordinary sand again. A grain that's adrift in it settles there, and the
