@@ -1,6 +1,7 @@
 // A winter of floods against one stretch of the bank, and the ways on from each night.
-import ./layout { Outlet }
+import ./layout { Outlet, Slot }
 import ./orders { Order }
+import ./pointing { Point }
 import ./surface { step_seconds }
 import ./valley { Valley }
 
@@ -84,6 +85,15 @@ pub fn Season.fill(edit self, outlet: Outlet) {
   claim identical(@checkpoint, old @checkpoint)
 
   if @world.fill(outlet) { @has_moved_a_bag = true }
+}
+
+// A click on a tunnel fills it. Any other lays a bag in `slot`, the place above or below it.
+pub fn Season.click(edit self, at: Point, slot: Slot?) {
+  if @world.spot_at(at) is some(spot) {
+    if @world.fill_near(spot) { @has_moved_a_bag = true }
+  } else if slot is some(place) {
+    @obey(:lay(place))
+  }
 }
 
 // The way that a night goes on by itself, once its time is up.

@@ -300,3 +300,96 @@ test "the bag that held the second flood is too low for the third" {
   season.obey(:raise_crest)
   expect crest_and_forecast(season) == ("High enough", "Next crests at 4.00 m")
 }
+
+// `below` is how many millimeters the click is below the cell's middle.
+fn click_cell(edit season: Season, column: Int, row: Int, below: Int = 0) {
+  at = Point { x: column * 200 + 100, y: row * 200 + 100 + below }
+  season.click(at, orders.slot_at(F32(column) + 0.5))
+}
+
+// The bags on the pile, laid and buried.
+fn bag_counts(season: Season) -> (Int, Int, Int) {
+  stock = Report(season.world).stock
+  (stock.pile, stock.stacks.sum(), stock.buried)
+}
+
+test "a click on ground 19's nearest tip wins more room than Fill does, and the night waits" {
+  set_time_limit(240s)
+  var season = at_nightfall(19, []), pressed = copy season
+  expect_night(season, 648, "2.13 m short")
+  expect tunnels(season)[0] == "30.00 m of tunnel"
+
+  click_cell(edit season, 22, 12)
+  expect_night(season, 588, "3.12 m short")
+  expect tunnels(season)[0] == "26.00 m of tunnel" and bag_counts(season) == (35, 0, 1)
+  leave_alone(edit season, 60.0)
+  expect season.world.phase == :held
+
+  pressed.fill(:toe)
+  expect_night(pressed, 588, "2.84 m short")
+}
+
+test "a click on a side branch takes its own heap first, and leaves the nearest tip alone" {
+  set_time_limit(240s)
+  var season = at_nightfall(1, [6]), pressed = copy season
+  expect season.world.ground.heaps == [50, 468, 0, 37]
+
+  click_cell(edit season, 58, 18)
+  expect season.world.ground.heaps == [0, 458, 0, 37] and tunnels(season)[0] == "19.20 m of tunnel"
+  expect_night(season, 496, "5.10 m short")
+
+  pressed.fill(:toe)
+  expect Report(pressed.world).news.contains("5.97 m short")
+}
+
+test "a click under the toe fills the post's tunnel, if that's whose cell it's on" {
+  set_time_limit(240s)
+  var season = at_nightfall(1, [5, 3])
+  expect tunnels(season)[..2] == ["22.60 m of tunnel", "5.20 m of tunnel"]
+
+  click_cell(edit season, 85, 3)
+  expect tunnels(season)[..2] == ["22.60 m of tunnel", "1.20 m of tunnel"]
+  expect Report(season.world).missing == 625 and season.world.bags.cap(:toe) == 0
+}
+
+test "a click 0.70 m from a tunnel lays a bag, and one 0.50 m from it fills it" {
+  set_time_limit(240s)
+  var season = at_nightfall(36, [])
+  click_cell(edit season, 141, 1, below: 700)
+  expect Report(season.world).missing == 427 and bag_counts(season) == (35, 1, 0)
+  expect season.world.bags.stacks[47] == 1
+
+  click_cell(edit season, 141, 1, below: 500)
+  expect Report(season.world).missing == 415 and bag_counts(season) == (34, 1, 1)
+  expect tunnels(season)[3] == "No tunnel" and season.world.ground.has_burst(:stump)
+}
+
+test "a click on a tunnel does nothing until there's a bag on the pile" {
+  set_time_limit(240s)
+  var season = at_nightfall(1, [6, 5, 4, 2])
+  fill_times(edit season, :toe, 2)
+  click_cell(edit season, 134, 1)
+  expect Report(season.world).missing == 157 and bag_counts(season) == (0, 34, 2)
+
+  // This is what a shift-click there asks for.
+  season.obey(:take_back(134 / 3))
+  expect season.world.bags.ring_height(:stump) == 1
+  click_cell(edit season, 134, 1)
+  expect Report(season.world).missing == 112 and bag_counts(season) == (0, 33, 3)
+  expect tunnels(season)[3] == "No tunnel"
+}
+
+test "a click over a tunnel lays a bag by day, and does nothing after a loss" {
+  set_time_limit(240s)
+  var season = at_nightfall(36, [])
+  (cell, at) = (layout.cell_at(141, 1), pointing.middle_of(layout.cell_at(141, 1)))
+  expect season.world.spot_at(at) == cell and season.go_on(:next_flood, 9)
+  click_cell(edit season, 141, 1)
+  expect Report(season.world).missing == 427 and bag_counts(season) == (35, 1, 0)
+
+  run_to_night(edit season)
+  lost = copy season.world
+  expect lost.phase is :lost(_) and lost.ground.is_open(cell) and lost.spot_at(at) is none
+  click_cell(edit season, 141, 1)
+  expect season.world.bags == lost.bags and season.world.ground == lost.ground
+}

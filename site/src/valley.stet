@@ -6,7 +6,8 @@ import ./boil { Boil, cap_strength }
 import ./erosion
 import ./filling
 import ./flood { Flood, FloodNumber, flood_count, low_water }
-import ./layout { Outlet, cell_at, cell_count }
+import ./layout { Cell, Outlet, cell_at, cell_count }
+import ./pointing { Point }
 import ./sand { Sand }
 import ./seepage { Seepage }
 import ./strata
@@ -112,6 +113,21 @@ pub fn Valley.fill(edit self, outlet: Outlet) -> Bool {
   if not @can_fill(outlet) { return false }
   @bags.bury()
   filling.fill(edit @ground, outlet)
+  @seepage.note_new_tunnel()
+  true
+}
+
+// The cell that a click would fill around. Tunnels can only be clicked when Fill works.
+pub fn Valley.spot_at(self, at: Point) -> Cell? {
+  if @is_between_floods() { pointing.spot_at(@ground, at) } else { none }
+}
+
+// One click on a tunnel. Returns false if it did nothing.
+pub fn Valley.fill_near(edit self, spot: Cell) -> Bool {
+  require @is_between_floods(), @ground.is_open(spot)
+
+  if @bags.pile == 0 or not filling.fill_near(edit @ground, spot) { return false }
+  @bags.bury()
   @seepage.note_new_tunnel()
   true
 }
