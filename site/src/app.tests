@@ -445,6 +445,44 @@ fn open_first_night(toe_courses: Int) -> BrowserTab {
   tab
 }
 
+fn click_cell(tab: BrowserTab, column: F64, row: F64) { click_at(tab, column + 0.5, -7.5 - row) }
+
+test "by night, a click on a tunnel fills it there, and other clicks and keys still move bags" {
+  set_time_limit(900s)
+  tab = open_first_night(6)
+  figures = css(".at-toe p, .at-stump p, #grains strong, {bag_figures}")
+  expect tab.texts(figures)
+    == ["556", "24", "12 laid", "0 torn", "0 buried", "23.20 m of tunnel", "2.00 m of tunnel"]
+
+  // The light hasn't got this far yet.
+  click_cell(tab, 45.0, 11.0)
+  wait(400ms)
+  expect tab.texts(figures)
+    == ["496", "23", "12 laid", "0 torn", "1 buried", "19.20 m of tunnel", "2.00 m of tunnel"]
+
+  // The stump's lowest cell is (137, 3). These are 0.64 m and then just 0.60 m below it.
+  click_cell(tab, 137.0, 6.2)
+  point_at(tab, 137.5, -10.5)
+  tab.press("enter")
+  wait(400ms)
+  expect tab.texts(css(bag_figures)) == ["21", "14 laid", "0 torn", "1 buried"]
+  tab.key_down("shift")
+  click_cell(tab, 137.0, 3.0)
+  tab.key_up("shift")
+  click_cell(tab, 137.0, 6.0)
+  wait(400ms)
+  expect tab.texts(figures)
+    == ["466", "21", "13 laid", "0 torn", "2 buried", "19.20 m of tunnel", "No tunnel"]
+
+  // A window this short has no hint.
+  tab.resize(900, 600)
+  expect tab.has_text(css(".story"), "Click a tunnel to fill it there")
+  tab.click("Next flood")
+  wait(400ms)
+  expect tab.is_visible("Click the field or the crest to lay a bag. Right-click takes one back.")
+  expect not tab.has_text(css(".story"), "Click a tunnel")
+}
+
 test "Fill's tooltip hides no tunnel's length, and blocks no button that it lies over" {
   set_time_limit(900s)
   tab = open_first_night(6)

@@ -3,10 +3,12 @@
 import browser
 import gpu
 import graphics
+import shading { vec2 }
 import ./layout { Outlet, Slot }
 import ./orders { Order }
 import ./picture/scene { Scene }
 import ./picture/staging
+import ./pointing { Point }
 import ./report { Report }
 import ./season { Season, Way }
 
@@ -19,7 +21,7 @@ pub table Pace | label: Str | speed: F64 {
   hurried      | "Hurry"    | 4.0
 }
 
-pub type Request = order(Order) | fill(Outlet) | go_on(Way)
+pub type Request = order(Order) | click(Point, Slot?) | fill(Outlet) | go_on(Way)
 
 var screen: HTMLCanvasElement? = none
 pub var has_gpu: Bool? = none
@@ -32,6 +34,7 @@ pub var pace = Pace.normal
 
 // The slot that the pointer or the arrow keys have chosen.
 var aim: Slot? = none
+var pointer: Point? = none
 
 // The valley belongs to the task that plays it, so the player's requests wait here for its next
 // frame.
@@ -45,13 +48,18 @@ pub fn set_pace(chosen: Pace) { @pace = chosen }
 
 fn point(event: PointerEvent) {
   camera = staging.camera_for(F32(event.width / event.height))
-  @aim = orders.slot_at(camera.top_left.x + camera.size.x * F32(event.x / event.width))
+  place =
+    camera.top_left + camera.size * vec2(F32(event.x / event.width), F32(event.y / event.height))
+  (@aim, @pointer) = (orders.slot_at(place.x), staging.point_at(place))
 }
 
 fn press(event: PointerEvent) {
   point(event)
-  slot = @aim else return
-  give(if event.shift or event.button == 2 { :take_back(slot) } else { :lay(slot) })
+  if event.shift or event.button == 2 {
+    give(:take_back(@aim else return))
+  } else {
+    ask(:click(@pointer else return, @aim))
+  }
 }
 
 fn press_key(event: KeyEvent) {
@@ -109,6 +117,7 @@ fn advance(edit winter: Season, edit picture: Scene, real_seconds: F64) {
   for request in replace(edit @waiting, []) {
     match request {
       :order(order) => winter.obey(order)
+      :click(at, slot) => winter.click(at, slot)
       :fill(outlet) => winter.fill(outlet)
       :go_on(way) => go_on(edit winter, edit picture, way)
     }
@@ -142,7 +151,7 @@ pub view Screen() {
     on.mount={@screen = element}
     on.pointerdown={press(event)}
     on.pointermove={point(event)}
-    on.pointerleave={@aim = none}
+    on.pointerleave={(@aim, @pointer) = (none, none)}
     on.keydown={press_key(event)}
     on.contextmenu={event.prevent_default()}
   ></canvas>

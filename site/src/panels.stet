@@ -10,7 +10,11 @@ pub view Heading(now: Report) {
     <div class="story">
       <h1>"Sandbags and Sand Boils"</h1>
       <p role="status">{now.news}</p>
-      if now.takes_orders {
+      if now.offers_fill {
+        <small>
+          "Click a tunnel to fill it there, or the field or the crest to lay a bag. Right-click takes one back."
+        </small>
+      } else if now.takes_orders {
         <small>"Click the field or the crest to lay a bag. Right-click takes one back."</small>
       }
       <Controls now={now}/>

@@ -1,6 +1,7 @@
 // The camera and the light, which everything in the picture shares.
 import shading { Camera2d, Rgb, Vec2, rgb, saturate, sin, vec2 }
 import ../layout { Cell, Outlet }
+import ../pointing { Point }
 
 pub const width = F32(layout.columns)
 pub const sand_top = F32(-layout.clay_depth)
@@ -32,6 +33,16 @@ pub fn Stage.cover(self, distance: F32) -> F32 { saturate(0.5 - distance / @pixe
 pub fn center_of(cell: Cell) -> Vec2 {
   vec2(F32(layout.column_of(cell)) + 0.5, sand_top - F32(layout.row_of(cell)) - 0.5)
 }
+
+pub fn point_at(place: Vec2) -> Point? {
+  from_corner = vec2(place.x, sand_top - place.y) * F32(pointing.millimeters_per_cell)
+  Point { x: try from_corner.x.round().to_int(), y: try from_corner.y.round().to_int() }
+}
+
+expect point_at(center_of(each(0, 29, 2550, 5399))) is some(at)
+  and (at.x % 200, at.y % 200) == (100, 100)
+
+expect point_at(vec2(141.5, -11)) == Point { x: 28_300, y: 800 }
 
 pub fn middle_of(outlet: Outlet) -> F32 { F32(outlet.column) + 0.5 }
 
