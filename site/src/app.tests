@@ -483,6 +483,53 @@ test "by night, a click on a tunnel fills it there, and other clicks and keys st
   expect not tab.has_text(css(".story"), "Click a tunnel")
 }
 
+// Whether there's a white ring round a cell's middle.
+fn is_marked(tab: BrowserTab, column: F64, row: F64) -> Bool {
+  [(-1.5, 0.0), (1.5, 0.0), (0.0, -1.5), (0.0, 1.5)].all(((x, y)) => {
+    seen = color(tab, column + 0.5 + x, -7.5 - row + y)
+    min(seen.r, min(seen.g, seen.b)) > 200
+  })
+}
+
+test "the pointer on a tunnel marks the spot and hides the ghost bag, only while Fill works" {
+  set_time_limit(900s)
+  tab = open_first_night(6)
+  draw(tab)
+  (bare, bare_beside) = (color(tab, 136.5, 1.3), color(tab, 133.5, 1.3))
+
+  // The stump's lowest cell is (137, 3), and the light hasn't got there yet.
+  point_at(tab, 137.5, -14.0)
+  draw(tab)
+  expect not is_marked(tab, 137.0, 3.0) and color(tab, 136.5, 1.3) != bare
+  point_at(tab, 137.5, -13.0)
+  draw(tab)
+  expect is_marked(tab, 137.0, 3.0) and color(tab, 136.5, 1.3) == bare
+
+  // The arrow keys bring the ghost back, until the pointer moves.
+  tab.press_in(css("canvas"), "left")
+  draw(tab)
+  expect is_marked(tab, 137.0, 3.0) and color(tab, 133.5, 1.3) != bare_beside
+  point_at(tab, 137.5, -12.8)
+  draw(tab)
+  expect color(tab, 136.5, 1.3) == bare and color(tab, 133.5, 1.3) == bare_beside
+
+  tab.hover(css(".at-toe h2"))
+  draw(tab)
+  expect not is_marked(tab, 137.0, 3.0)
+
+  // The crest is too low for the next flood.
+  for label in ["Next flood", "Hurry"] {
+    tab.click(label)
+    point_at(tab, 137.5, -10.5)
+    draw(tab)
+    expect not is_marked(tab, 137.0, 3.0)
+  }
+
+  expect test_tabs.becomes_true(30s, () => tab.is_visible("Try again"))
+  draw(tab)
+  expect not is_marked(tab, 137.0, 3.0)
+}
+
 test "Fill's tooltip hides no tunnel's length, and blocks no button that it lies over" {
   set_time_limit(900s)
   tab = open_first_night(6)

@@ -11,6 +11,7 @@ import ./picture/staging
 import ./pointing { Point }
 import ./report { Report }
 import ./season { Season, Way }
+import ./valley { Valley }
 
 // A hidden tab gets no frames, so a longer gap than this isn't made up.
 const longest_frame_seconds = 0.25
@@ -34,6 +35,8 @@ pub var pace = Pace.normal
 
 // The slot that the pointer or the arrow keys have chosen.
 var aim: Slot? = none
+var is_aimed_by_keys = false
+
 var pointer: Point? = none
 
 // The valley belongs to the task that plays it, so the player's requests wait here for its next
@@ -51,6 +54,7 @@ fn point(event: PointerEvent) {
   place =
     camera.top_left + camera.size * vec2(F32(event.x / event.width), F32(event.y / event.height))
   (@aim, @pointer) = (orders.slot_at(place.x), staging.point_at(place))
+  @is_aimed_by_keys = false
 }
 
 fn press(event: PointerEvent) {
@@ -77,6 +81,7 @@ fn press_key(event: KeyEvent) {
 
 fn move_aim(step: Int) {
   @aim = if @aim is some(slot) { orders.next_slot(slot, step) } else { Outlet.toe.slot() }
+  @is_aimed_by_keys = true
 }
 
 // A browser may take its GPU away, as after a long sleep, and then have none for a while.
@@ -108,9 +113,16 @@ task play {
       if replace(edit gpus_used, @gpus_found) != @gpus_found { shown.move_to_new_gpu() }
       advance(edit winter, edit shown, seconds)
       graphics.resize_to_display(canvas)
-      shown.draw(canvas, winter.world, if winter.world.takes_orders() { @aim } else { none })
+      draw(shown, canvas, winter.world)
     }
   }
+}
+
+// A click on a tunnel lays no bag, so it has no ghost. The arrow keys still need theirs.
+fn draw(picture: Scene, canvas: HTMLCanvasElement, world: Valley) {
+  spot = if @pointer is some(at) { world.spot_at(at) } else { none }
+  has_ghost = world.takes_orders() and (spot is none or @is_aimed_by_keys)
+  picture.draw(canvas, world, if has_ghost { @aim } else { none }, spot)
 }
 
 fn advance(edit winter: Season, edit picture: Scene, real_seconds: F64) {

@@ -3,7 +3,7 @@ import browser
 import gpu
 import graphics
 import shading { black, mix }
-import ../layout { Outlet, Slot }
+import ../layout { Cell, Outlet, Slot }
 import ../valley { Valley }
 import ./currents { Currents }
 import ./earth
@@ -67,7 +67,7 @@ pub fn Scene.follow(edit self, world: Valley, seconds: F32) {
   if world.phase is not :flooding { @lit_reach += light_speed * seconds }
 }
 
-pub fn Scene.draw(self, canvas: HTMLCanvasElement, world: Valley, aim: Slot?) {
+pub fn Scene.draw(self, canvas: HTMLCanvasElement, world: Valley, aim: Slot?, spot: Cell?) {
   frame = graphics.Frame.new(canvas)
   camera = staging.camera_for(F32(frame.width) / F32(frame.height))
   stage = Stage {
@@ -80,6 +80,7 @@ pub fn Scene.draw(self, canvas: HTMLCanvasElement, world: Valley, aim: Slot?) {
   frame.render_to_screen(black, (edit pass) => {
     pass.camera = camera
     @draw_layers(edit pass, stage, world, aim)
+    if spot is some(cell) { tunnels.draw_mark(edit pass, stage, cell) }
   })
 }
 

@@ -1,7 +1,9 @@
 // When a flood is over, a light creeps in at each outlet and shows the tunnels behind it.
 import gpu
 import graphics { RenderPass }
-import shading { Quad, Rgb, Rgba, Vec2, exp, random, rgb, saturate, sin, smoothstep, vec2, white }
+import shading {
+  Quad, Rgb, Rgba, Vec2, black, exp, random, rgb, saturate, sin, smoothstep, vec2, white,
+}
 import ../layout { Cell, Outlet, cell_count }
 import ../sand { Sand }
 import ../tracing
@@ -9,6 +11,7 @@ import ./shapes { to_line }
 import ./staging { Stage, center_of, crack_x }
 
 const glow_radius: F32 = 7
+const mark_radius: F32 = 1.5
 
 // One short piece of tunnel. `reach` is how far the light has to come to get there.
 pub data Stretch { from: Vec2, to: Vec2, radius: F32, reach: F32, color: Rgb }
@@ -88,6 +91,19 @@ pub fn draw(edit pass: RenderPass, stage: Stage, ground: Sand, lit: F32) {
     :max,
     stretch => Quad.stroke(stretch.from, stretch.to, stretch.radius + stage.pixel),
     (pixel, stretch) => stretch.core_at(pixel.position_2d(), stage),
+  )
+}
+
+// A white ring round the spot. Its dark edges set it off from a tunnel's light.
+pub fn draw_mark(edit pass: RenderPass, stage: Stage, spot: Cell) {
+  pass.draw_quads(
+    gpu.Buffer.of([center_of(spot)]),
+    :alpha,
+    middle => Quad.square(middle, mark_radius * 2),
+    (pixel, middle) => {
+      distance = ((pixel.position_2d() - middle).length() - mark_radius).abs()
+      black.mix(white, stage.cover(distance - 0.2)).with_alpha(stage.cover(distance - 0.4))
+    },
   )
 }
 
