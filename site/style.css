@@ -84,6 +84,7 @@ canvas:focus-visible ~ header #keys { display: block; }
   .story p { min-height: 2lh; }
   .story > small { display: none; }
   .figures section { flex: auto; }
+  #river small { white-space: normal; }
   .posts section { padding-inline: 0.25rem; white-space: normal; }
   .posts h2 { font-size: 0.65rem; letter-spacing: 0; text-transform: none; white-space: nowrap; }
   .posts p { min-height: 2lh; font-size: 0.75rem; }

@@ -553,6 +553,14 @@ test "Fill's tooltip hides no tunnel's length, and blocks no button that it lies
   expect figure(tab, "#bags strong") == 23
 }
 
+test "the night's longer forecast fits a narrow phone" {
+  set_time_limit(480s)
+  tab = open_first_night(6)
+  tab.resize(340, 700)
+  wait(400ms)
+  expect tab.is_visible("Next crests at 3.72 m") and not tab.overflows_horizontally(css("#river"))
+}
+
 test "a big heap is there at dawn, inside the ring that was built round it by night" {
   set_time_limit(900s)
   tab = open_valley()
