@@ -64,21 +64,58 @@ pub fn fill(edit ground: Sand, outlet: Outlet) {
 // Fills the tunnel that `spot` is in from its ends, always taking the one that's nearest to the
 // spot. Returns false if it filled nothing.
 pub fn fill_near(edit ground: Sand, spot: Cell) -> Bool {
-  outlet = tracing.diggers(ground).get(spot) else panic("the spot is hollow")
-  for done in 0..cells_per_press {
-    if not fill_nearest_end(edit ground, outlet, spot) { return done > 0 }
+  require ground.is_open(spot)
+  claim result or identical(ground, old ground)
+  claim result == (ground.put_back > old ground.put_back)
+  claim result == has_filled(old ground, ground)
+  claim digger_of(old ground, spot) is some(digger)
+    and result == is_fillable_near(old ground, digger, spot)
+    and is_filled_near(old ground, ground, digger, spot)
+
+  // Each cell is the nearest end that's left when its turn comes.
+  claim before Sand.refill(now, cell, source) {
+    digger_of(old ground, spot) == source and is_nearest_end(now, source, spot, cell)
   }
 
+  // No hollow is cut off from its outlet, or handed to another.
+  claim every cell: Cell {
+    ground.reach[cell] is none or digger_of(ground, cell) == digger_of(old ground, cell)
+  }
+
+  outlet = tracing.diggers(ground).get(spot) else panic("the spot is hollow")
+  for done in 0..cells_per_press {
+    invariant ground.put_back == old ground.put_back + done * 3
+    invariant is_only_refilled(old ground, ground, outlet)
+    invariant is_nearest_first(old ground, ground, outlet, spot)
+    invariant tracing.keeps_ways_out(old ground, ground)
+    invariant done > 0 or identical(ground, old ground)
+    invariant done == 0
+      or (has_filled(old ground, ground) and is_fillable_near(old ground, outlet, spot))
+
+    proof keeps_diggers(old ground, ground)
+    cell = nearest_end(ground, outlet, spot) else return done > 0
+    if not ground.refill(cell, outlet) { return done > 0 }
+  }
+
+  proof keeps_diggers(old ground, ground)
   true
 }
 
-fn fill_nearest_end(edit ground: Sand, outlet: Outlet, spot: Cell) -> Bool {
+fn nearest_end(ground: Sand, outlet: Outlet, spot: Cell) -> Cell? {
+  claim match result {
+    some(cell) => is_nearest_end(ground, outlet, spot, cell)
+    none => every cell: Cell { not is_in_tunnel(ground, outlet, cell) }
+  }
+
+  cells = queue(ground, outlet)
+
+  // A tunnel always has an end, which is the cell that Fill would take.
+  proof {
+    if cells.first() is some(first) { next_cell_decides(ground, outlet, first) }
+  }
+
   // Of several as near, this takes the first in the queue.
-  cell = queue(ground, outlet)
-      .filter(cell => ground.is_end(cell))
-      .min_by(cell => squared_distance(cell, spot))
-    else return false
-  ground.refill(cell, outlet)
+  cells.filter(cell => ground.is_end(cell)).min_by(cell => squared_distance(cell, spot))
 }
 
 proof fn keeps_diggers(before: Sand, after: Sand) {
@@ -121,11 +158,6 @@ pub spec fn is_fillable(ground: Sand, outlet: Outlet) -> Bool {
 // Up to 20 cells of this tunnel are whole again, the first ones in its order, and nothing else has
 // changed but the heaps. It's only fewer if the next cell can't be filled.
 pub spec fn is_filled(before: Sand, after: Sand, outlet: Outlet) -> Bool {
-  is_only_the_tunnel = every cell: Cell {
-    is_untouched(before, after, cell)
-      or (is_in_tunnel(before, outlet, cell) and is_whole(after, cell))
-  }
-
   is_in_order = every filled: Cell {
     every left: Cell {
       if before.is_open(filled)
@@ -138,9 +170,67 @@ pub spec fn is_filled(before: Sand, after: Sand, outlet: Outlet) -> Bool {
   }
 
   grains = after.put_back - before.put_back
-  is_only_the_tunnel
+  is_only_refilled(before, after, outlet)
     and is_in_order
     and (grains == 20 * 3 or (0 <= grains < 20 * 3 and not is_fillable(after, outlet)))
+}
+
+pub spec fn has_filled(before: Sand, after: Sand) -> Bool {
+  any cell: Cell { before.is_open(cell) and not after.is_open(cell) }
+}
+
+spec fn is_nearer(ground: Sand, spot: Cell, a: Cell, b: Cell) -> Bool {
+  (to_a, to_b) = (squared_distance(a, spot), squared_distance(b, spot))
+  to_a < to_b or (to_a == to_b and goes_before(ground, a, b))
+}
+
+spec fn is_end_of(ground: Sand, outlet: Outlet, cell: Cell) -> Bool {
+  is_in_tunnel(ground, outlet, cell) and sand.is_dead_end(ground, cell)
+}
+
+spec fn is_nearest_end(ground: Sand, outlet: Outlet, spot: Cell, cell: Cell) -> Bool {
+  is_end_of(ground, outlet, cell) and every other: Cell {
+    other == cell or not is_end_of(ground, outlet, other) or is_nearer(ground, spot, cell, other)
+  }
+}
+
+pub spec fn is_fillable_near(ground: Sand, outlet: Outlet, spot: Cell) -> Bool {
+  any cell: Cell {
+    is_nearest_end(ground, outlet, spot, cell) and has_grains_for(ground, cell)
+  }
+}
+
+// Up to 20 cells of this tunnel are whole again, and nothing else has changed but the heaps. It's
+// only fewer if the nearest end that's left can't be filled.
+pub spec fn is_filled_near(before: Sand, after: Sand, outlet: Outlet, spot: Cell) -> Bool {
+  grains = after.put_back - before.put_back
+  is_only_refilled(before, after, outlet)
+    and is_nearest_first(before, after, outlet, spot)
+    and (grains == 20 * 3 or (0 <= grains < 20 * 3 and not is_fillable_near(after, outlet, spot)))
+}
+
+// Each cell that was filled is nearer to the spot than any end that was passed over.
+spec fn is_nearest_first(before: Sand, after: Sand, outlet: Outlet, spot: Cell) -> Bool {
+  every filled: Cell {
+    every left: Cell {
+      if before.is_open(filled)
+          and not after.is_open(filled)
+          and is_end_of(before, outlet, left)
+          and after.is_open(left) {
+        is_nearer(before, spot, filled, left)
+      }
+    }
+  }
+}
+
+// Cells of this tunnel may be whole again, from the heaps in their order, and that's all.
+spec fn is_only_refilled(before: Sand, after: Sand, outlet: Outlet) -> Bool {
+  is_only_the_tunnel = every cell: Cell {
+    is_untouched(before, after, cell)
+      or (is_in_tunnel(before, outlet, cell) and is_whole(after, cell))
+  }
+
+  is_only_the_tunnel
     and sand.is_drawn_in_order(before.heaps, after.heaps, outlet)
     and after.lifted == before.lifted
     and identical(after.soil, before.soil)

@@ -48,7 +48,7 @@ pub fn Order.carry_out(self, edit stock: Bags) {
   }
 }
 
-spec fn is_laid(before: Bags, after: Bags, slot: Slot) -> Bool {
+pub spec fn is_laid(before: Bags, after: Bags, slot: Slot) -> Bool {
   is_only_change(
     before,
     after,

@@ -134,6 +134,16 @@ fn bank_top(world: Valley) -> F64 {
 }
 
 fn crest_of(world: Valley) -> Crest {
+  // Between floods, it's judged by the height of the coming one.
+  claim if world.phase is :held and world.flood.number <= 2 {
+    result
+      == (if bank_top(world) < [18.6, 20.0][world.flood.number - 1] {
+        :too_low
+      } else {
+        :high_enough
+      })
+  }
+
   if world.phase is :collapsing(_) | :lost(_) { return :fallen }
   if bank_top(world) < world.forecast().highest_to_come() { :too_low } else { :high_enough }
 }

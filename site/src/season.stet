@@ -1,8 +1,10 @@
 // A winter of floods against one stretch of the bank, and the ways on from each night.
-import ./layout { Outlet, Slot }
+import ./filling { has_filled }
+import ./layout { Cell, Outlet, Slot }
 import ./orders { Order }
 import ./pointing { Point }
 import ./surface { step_seconds }
+import ./tracing { is_in_tunnel }
 import ./valley { Valley }
 
 // Until the player has moved a bag, a night ends by itself after this long.
@@ -89,11 +91,53 @@ pub fn Season.fill(edit self, outlet: Outlet) {
 
 // A click on a tunnel fills it. Any other lays a bag in `slot`, the place above or below it.
 pub fn Season.click(edit self, at: Point, slot: Slot?) {
+  spec was = old @world
+  spec is_night_shift = was.phase is :held and was.flood.number <= 2
+  spec is_on_tunnel = is_night_shift and pointing.is_on_tunnel(was.ground, at)
+
+  // A click on a tunnel never lays a bag. It buries one just when it fills a cell.
+  claim if is_on_tunnel { @world.bags.stacks == was.bags.stacks }
+  claim @world.bags.buried
+    == was.bags.buried + (if has_filled(was.ground, @world.ground) { 1 } else { 0 })
+  claim if is_on_tunnel and not has_filled(was.ground, @world.ground) { identical(self, old self) }
+
+  // It fills the spot's tunnel if it can, and changes no other outlet's.
+  claim every spot: Cell {
+    if is_on_tunnel and pointing.is_spot(was.ground, at, spot) { is_clicked(was, @world, spot) }
+  }
+
+  // Any other click is an order to lay a bag, if it's where one can stand.
+  claim is_on_tunnel or identical(@world.ground, was.ground)
+  claim if not is_on_tunnel {
+    if slot is some(place) and (was.phase is :flooding or is_night_shift) {
+      orders.is_laid(was.bags, @world.bags, place)
+    } else {
+      identical(self, old self)
+    }
+  }
+
+  claim @has_moved_a_bag == (old @has_moved_a_bag or @world.bags != was.bags)
+  claim identical(@checkpoint, old @checkpoint)
+
   if @world.spot_at(at) is some(spot) {
     if @world.fill_near(spot) { @has_moved_a_bag = true }
   } else if slot is some(place) {
     @obey(:lay(place))
   }
+}
+
+spec fn is_clicked(before: Valley, after: Valley, spot: Cell) -> Bool {
+  outlet = tracing.digger_of(before.ground, spot) else return false
+  works = before.bags.pile > 0 and filling.is_fillable_near(before.ground, outlet, spot)
+  are_others_kept = every other: Outlet {
+    other == outlet or every cell: Cell {
+      is_in_tunnel(after.ground, other, cell) == is_in_tunnel(before.ground, other, cell)
+    }
+  }
+
+  has_filled(before.ground, after.ground) == works
+    and (not works or filling.is_filled_near(before.ground, after.ground, outlet, spot))
+    and are_others_kept
 }
 
 // The way that a night goes on by itself, once its time is up.

@@ -12,6 +12,7 @@ import ./sand { Sand }
 import ./seepage { Seepage }
 import ./strata
 import ./surface { Surface, step_seconds }
+import ./tracing
 
 // The ground takes one turn for every few steps of the water on top.
 pub const steps_per_turn = 3
@@ -119,12 +120,29 @@ pub fn Valley.fill(edit self, outlet: Outlet) -> Bool {
 
 // The cell that a click would fill around. Tunnels can only be clicked when Fill works.
 pub fn Valley.spot_at(self, at: Point) -> Cell? {
+  claim (result is not none)
+    == (@phase is :held and @flood.number <= 2 and pointing.is_on_tunnel(@ground, at))
+  claim if result is some(cell) { pointing.is_spot(@ground, at, cell) }
+
   if @is_between_floods() { pointing.spot_at(@ground, at) } else { none }
 }
 
 // One click on a tunnel. Returns false if it did nothing.
 pub fn Valley.fill_near(edit self, spot: Cell) -> Bool {
   require @is_between_floods(), @ground.is_open(spot)
+  claim result or identical(self, old self)
+  claim result == filling.has_filled(old @ground, @ground)
+  claim tracing.digger_of(old @ground, spot) is some(outlet)
+    and result == (old @bags.pile > 0 and filling.is_fillable_near(old @ground, outlet, spot))
+    and (not result or filling.is_filled_near(old @ground, @ground, outlet, spot))
+  claim @bags.buried == old @bags.buried + (if result { 1 } else { 0 })
+  claim @bags.stacks == old @bags.stacks and @bags.torn == old @bags.torn
+  claim every cell: Cell {
+    @ground.reach[cell] is none
+      or tracing.digger_of(@ground, cell) == tracing.digger_of(old @ground, cell)
+  }
+
+  claim identical(self, Valley { ..old self, bags: @bags, ground: @ground, seepage: @seepage })
 
   if @bags.pile == 0 or not filling.fill_near(edit @ground, spot) { return false }
   @bags.bury()
