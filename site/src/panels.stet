@@ -104,7 +104,7 @@ view BoilPost(now: Report, boil: BoilReport) {
           class="fill"
           aria-label="Fill the {name}"
           data-tip="Bury a bag to fill this tunnel, from its far end."
-          data-tip-side="left"
+          data-tip-side="right"
           disabled={not boil.can_fill}
           on.click={game.ask(:fill(boil.outlet))}
         >
