@@ -32,3 +32,31 @@ I saw each of these, and each could be meant. They're on the same night as above
 - **Should a second click be ignored?** A double click at (137, 3) fills the stump's tunnel and then lays a bag. At 1920 × 950, a second click on the bottom edge of "Try again" presses "Next flood", which skips the night's work.
 - **Should a click count while the GPU is lost?** One at (45, 11), made while the page says "This page needs WebGPU.", buries a bag once the GPU is back.
 - **Should phones say that tunnels can be tapped?** The hint is hidden on them, and in any window up to 480 pixels high, although the ticket asks for it.
+
+## 2027-01-08, second review, of commit 871e09f
+
+I found one small bug, in the tooltips, and none in the rules. The code hasn't changed since the review above, so I didn't repeat its checks.
+
+### What I tried
+
+- The built site in Chromium: the day's layout at 11 phone and tablet sizes, windows from 1 × 1 to 5120 × 1440, several pixel ratios, the other buttons' tooltips, other mouse buttons, Ctrl-click, two fingers and a reload. The GPU was software, and my script handed out the frames.
+- That page left alone on Hurry, for over 50 winters. The grains on it added up, its GPU buffers were freed, and it threw no error.
+- Outside the browser, over 400 winters that compared the advice and the cards with what the ground was doing. They had rings, tight rings, caps and Fills, and 160 were played at random.
+- Bags moved on a crest that has water on it, and caps taken off full pools by night.
+
+### Bug
+
+1. **Cap's tooltip covers Fill and Ring, and takes the click that was meant for them.** Use a mouse, and a window of 1200 × 700. Press the bank toe's Ring six times, and hurry until the bank holds. Rest the pointer on the fence post's Cap until its tooltip shows, move straight up to its Fill, and click.
+   - Right: the tooltip gets out of the way, and the click buries a bag and leaves 496 grains missing. That's what happens at 1280 × 720. Fill's own tooltip is tested to block no button.
+   - Seen: the tooltip hides that card's Fill and Ring, and the molehill's Fill, and is still there after five seconds. The click only closes it, which leaves 556 missing and none buried. A second click works. It blocks Fill at 1024 × 768, 1250 × 800, 1280 × 551 and 1366 × 580 too. At 600 × 900 it takes a click on Ring by day.
+
+### For the owner to decide
+
+I saw each of these, and each could be meant. They're on the page's first ground, unless they say otherwise.
+
+- **Should the page say "Clear water does little harm" until the bank falls?** Ring the toe six times and the post three, and the bank holds, "1.56 m short". Press Raise and "Next flood". All four cards say "Running clear" under that advice for 9.3 seconds, while 51 more grains go missing. The next words are "A tunnel has reached the river", with the river at 1.78 m. With one course at the post, it takes 3.5 seconds. Of 120 plans with rings and no Fills, 8 ended with no warning.
+- **Should laying a bag on the crest splash the river over it?** Build rings of 6, 5, 4 and 2 courses, Fill the toe twice, go on, and Raise once. At 24 seconds, click the crest's left third. For two seconds the page says "The river is coming over the top. Raise the crest!", while the card says "High enough". Take that bag back and lay it again every two seconds, and after 20 repeats "The river has cut through the crest", although the crest was never below 3.95 m, nor the river above 3.72 m. README.md only speaks for a crest that's left alone.
+- **Should every kind of press on a tunnel bury a bag?** The middle button does, and so do the mouse's forward button and Ctrl-click, which is a Mac's right-click. A pinch to zoom at 390 × 664 buried two. None can be undone that night.
+- **Should a reload lose the winter?** It goes back to the first flood with 36 bags, without asking. README.md says that the game "is saved", but that's only for "Try again".
+- **Should an outlet burst after the bank has held?** In 2 of the 160 random winters, on grounds 114 and 218, the molehill's clay gave way by night, when the toe's and the post's open rings had held pools over a meter deep at nightfall. No card warns of that by night, and such a throat never closes. I couldn't make it happen on the first ground.
+- **Should buttons stay still when the words change?** At 1024 × 700, the molehill's Ring jumps by 16 of its 29 pixels three times in the first flood. At 768 × 1024, Pause jumps by 21 whenever the advice gains or loses a line.
