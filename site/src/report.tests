@@ -204,3 +204,69 @@ test "as the last flood falls, the crest needs no bags, and then the winter is o
   expect not news(world).contains("Fill") and not Report(world).offers_fill
   expect (Report(world).crest, Report(world).forecast) == (:high_enough, "Crests at 4.00 m")
 }
+
+const clear_advice = "Clear water does little harm. Keep watching for sand."
+const loose_advice = "Sand is coming loose underground. A tunnel is growing."
+
+// The first ground. The courses run from the toe outward.
+fn ringed(courses: [Int]) -> Valley {
+  var world = Valley(1, 1)
+  for at, count in courses {
+    for _ in 0..count { world.bags.raise_ring(Outlet.all[at]) }
+  }
+
+  world
+}
+
+fn first_night(courses: [Int]) -> Valley {
+  var world = ringed(courses)
+  run_until(edit world, now => now.phase.is_night())
+  world
+}
+
+test "the advice warns of a tunnel that grows to the river while every boil runs clear" {
+  set_time_limit(240s)
+  (post_courses, starts_at, falls_at) = each((3, 4.35, 9.3), (1, 2.5, 3.5))
+  var world = first_night([6, post_courses])
+  world.bags.lay(17)
+  world.begin_next_flood()
+
+  at_dawn = copy world.ground.missing
+  while world.ground.missing == at_dawn {
+    expect news(world) != loose_advice
+    if world.steps == 3 * 60 { expect news(world) == clear_advice }
+    world.step()
+  }
+
+  expect (world.flood.seconds - starts_at).abs() < 0.06
+  while world.phase is :flooding {
+    expect news(world) == loose_advice
+    if post_courses == 3 {
+      expect Report(world).boils.all(card => card.condition is :clear)
+    }
+
+    world.step()
+  }
+
+  expect world.phase == :collapsing(:undermined) and (world.flood.seconds - falls_at).abs() < 0.06
+}
+
+test "loose sand takes the place of clear water in the advice, but not of a muddy boil" {
+  set_time_limit(120s)
+  muddy_advice = "That sand comes from a growing tunnel. Ring the boil to slow it."
+  var world = ringed([6, 5, 4, 2])
+  for (second, words) in [
+    (30, muddy_advice),
+    (52, clear_advice),
+    (56, loose_advice),
+    (59, clear_advice),
+    (61, loose_advice),
+    (65, muddy_advice),
+  ] {
+    run_until(edit world, now => now.steps == second * 60)
+    expect news(world) == words
+  }
+
+  run_until(edit world, now => now.phase.is_night())
+  expect world.phase == :held and Report(world).missing == 244
+}
