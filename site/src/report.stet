@@ -28,6 +28,18 @@ pub table Crest | label: Str {
   fallen        | "Fallen"
 }
 
+// What's said during a flood, from the most urgent to the least.
+table Advice   | words: Str {
+  over_the_top | "The river is coming over the top. Raise the crest!"
+  low_crest    | "This flood will be higher than the bank. Raise the crest."
+  straining    | "The pressure is forcing its way up through the clay."
+  muddy        | "That sand comes from a growing tunnel. Ring the boil to slow it."
+  loose_sand   | "Sand is coming loose underground. A tunnel is growing."
+  clear        | "Clear water does little harm. Keep watching for sand."
+  falling      | "The river is going down."
+  seeping      | "The river is seeping under the bank. Watch the field for boils."
+}
+
 // The length of its `tunnel` is only told by night.
 pub data BoilReport {
   key outlet: Outlet,
@@ -176,7 +188,7 @@ fn condition_of(world: Valley, outlet: Outlet) -> Condition {
 
 fn news(world: Valley) -> Text {
   match world.phase {
-    :flooding => advice(world)
+    :flooding => advice(world).words
     :collapsing(:undermined) => "A tunnel has reached the river. The bank is going!"
     :collapsing(:overtopped) => "The river has cut through the crest. The bank is going!"
     :lost(:undermined) if is_farm_flooded(world) =>
@@ -196,27 +208,23 @@ fn is_farm_flooded(world: Valley) -> Bool {
   world.surface.depths[layout.house_column] > flooded_depth
 }
 
-fn advice(world: Valley) -> Text {
+fn advice(world: Valley) -> Advice {
+  spec is_sand_loose = world.loosened_at is some(step) and world.steps < step + 150
+
+  // For two and a half seconds after a grain comes loose, only a warning is given.
+  claim if is_sand_loose {
+    result is :over_the_top | :low_crest | :straining | :muddy | :loose_sand
+  } else {
+    result is not :loose_sand
+  }
+
   conditions = Outlet.all.map(outlet => condition_of(world, outlet))
-  if world.is_spilling() { return "The river is coming over the top. Raise the crest!" }
-  if crest_of(world) is :too_low {
-    return "This flood will be higher than the bank. Raise the crest."
-  }
-
-  if conditions.has(:straining) {
-    return "The pressure is forcing its way up through the clay."
-  }
-
-  if conditions.has(:muddy) {
-    return "That sand comes from a growing tunnel. Ring the boil to slow it."
-  }
-
-  if conditions.has(:clear) {
-    return "Clear water does little harm. Keep watching for sand."
-  }
-
-  if world.flood.trend() is :falling { return "The river is going down." }
-  "The river is seeping under the bank. Watch the field for boils."
+  if world.is_spilling() { return :over_the_top }
+  if crest_of(world) is :too_low { return :low_crest }
+  if conditions.has(:straining) { return :straining }
+  if conditions.has(:muddy) { return :muddy }
+  if conditions.has(:clear) { return :clear }
+  if world.flood.trend() is :falling { :falling } else { :seeping }
 }
 
 fn close_call(world: Valley) -> Text {

@@ -270,3 +270,35 @@ test "loose sand takes the place of clear water in the advice, but not of a mudd
   run_until(edit world, now => now.phase.is_night())
   expect world.phase == :held and Report(world).missing == 244
 }
+
+test "all winter, loose sand is told of for 2.5 seconds, unless there's a more urgent warning" {
+  set_time_limit(240s)
+  var world = Valley(each(1, 5, 9), 1), times_told = 0
+  for at, count in [6, 5, 4, 1] {
+    for _ in 0..count { world.bags.raise_ring(Outlet.all[at]) }
+  }
+
+  loop {
+    var missing = world.ground.missing.sum(), steps_left = 0
+    while world.phase is :flooding {
+      is_urgent = crest_of(world) is :too_low
+        or Outlet.all.any(outlet => condition_of(world, outlet) is :straining | :muddy)
+      expect (news(world) == loose_advice) == (steps_left > 0 and not is_urgent)
+      if news(world) == loose_advice { times_told += 1 }
+
+      world.step()
+      now_missing = world.ground.missing.sum()
+      steps_left = if now_missing > replace(edit missing, now_missing) {
+        150
+      } else {
+        steps_left - 1
+      }
+    }
+
+    if not world.is_between_floods() { break }
+    world.bags.lay(17)
+    world.begin_next_flood()
+  }
+
+  expect times_told > 0
+}

@@ -40,7 +40,8 @@ pub type Phase = flooding | collapsing(Failure) | held | lost(Failure)
 
 pub fn Phase.is_night(self) -> Bool { self is :held | :lost(_) }
 
-// Bags keeps its own rules, so the page can move them directly.
+// Bags keeps its own rules, so the page can move them directly. `loosened_at` is the latest of this
+// flood's steps in which a grain came loose.
 pub type Valley {
   pub bags: Bags,
   pub readonly ground: Sand,
@@ -52,6 +53,7 @@ pub type Valley {
   pub readonly phase: Phase = :flooding,
   pub readonly phase_seconds: F64 = 0.0,
   pub readonly steps: Int = 0,
+  pub readonly loosened_at: Int? = none,
   spilled: F64 = 0.0,
   spill_seconds: F64 = 0.0,
   rng: Rng,
@@ -154,7 +156,7 @@ pub fn Valley.fill_near(edit self, spot: Cell) -> Bool {
 pub fn Valley.begin_next_flood(edit self) {
   require @is_between_floods()
   claim @flood.number == old @flood.number + 1 and @flood.seconds == 0.0
-  claim @phase is :flooding and @spilled == 0.0 and @spill_seconds == 0.0
+  claim @phase is :flooding and @spilled == 0.0 and @spill_seconds == 0.0 and @loosened_at is none
   claim identical(@ground, old @ground) and bags.is_replenished(old @bags, @bags)
   claim every at, spot in @boils {
     spot.strength == (old @boils)[at].strength and spot.strain == 0.0 and spot.signs.overload == 0.0
@@ -192,6 +194,14 @@ pub fn Valley.step(edit self) {
   claim is_scoured_by(old @ground, @ground, @seepage.heads)
   claim is_carried_by(old @ground, @ground, @seepage.heads)
 
+  // No grain goes missing unnoticed.
+  claim @loosened_at
+    == (if @ground.missing.sum() > (old @ground).missing.sum() {
+      some(@steps)
+    } else {
+      old @loosened_at
+    })
+
   // Nothing but too much pressure costs the player a bag, or cracks the clay.
   claim are_seals_kept(old self, @bags, @ground, @seepage.heads)
 
@@ -214,7 +224,9 @@ pub fn Valley.step(edit self) {
   @steps += 1
   @phase_seconds += step_seconds
   @move_river()
+  lifted_before = @ground.lifted
   if @steps % steps_per_turn == 0 { @take_turn() }
+  if @ground.lifted > lifted_before { @loosened_at = @steps }
   @move_surface_water()
   if @next_phase() is some(phase) { @enter(phase) }
 }
