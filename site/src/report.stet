@@ -14,6 +14,9 @@ const fill_advice = "Each Fill buries one bag, and packs up to {in_meters(F64(fi
 // Less water than this at the house is only a puddle.
 const flooded_depth = 0.25
 
+// The advice tells of a grain that has come loose for this long, which is two and a half seconds.
+const loose_sand_steps = 150
+
 pub table Condition | label: Str {
   quiet             | "Quiet"
   straining         | "About to burst"
@@ -223,6 +226,10 @@ fn advice(world: Valley) -> Advice {
   if crest_of(world) is :too_low { return :low_crest }
   if conditions.has(:straining) { return :straining }
   if conditions.has(:muddy) { return :muddy }
+  if world.loosened_at is some(step) and world.steps - step < loose_sand_steps {
+    return :loose_sand
+  }
+
   if conditions.has(:clear) { return :clear }
   if world.flood.trend() is :falling { :falling } else { :seeping }
 }

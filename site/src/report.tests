@@ -122,7 +122,7 @@ test "the advice doesn't flicker while a ringed boil is on the edge of running c
   while world.phase is :flooding {
     world.step()
     if news(world) == said { continue }
-    if news(world).starts_with("Clear water") and said.starts_with("That sand") {
+    if [clear_advice, loose_advice].has(news(world)) and said.starts_with("That sand") {
       expect world.steps - said_at >= 60
     }
 
@@ -178,7 +178,7 @@ test "ringed boils run clear for a spell once their pools have risen, and stop a
   }
 
   run_until(edit world, now => now.steps == 40 * 60)
-  expect news(world) == "Clear water does little harm. Keep watching for sand."
+  expect Report(world).boils.any(card => card.condition is :clear) and news(world) == loose_advice
 
   run_until(edit world, now => now.steps == 79 * 60)
   expect news(world) == "The river is going down."
