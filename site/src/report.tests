@@ -302,3 +302,54 @@ test "all winter, loose sand is told of for 2.5 seconds, unless there's a more u
 
   expect times_told > 0
 }
+
+const over_the_top = "The river is coming over the top. Raise the crest!"
+
+// The second flood, after a night in which the toe was filled twice.
+fn second_dawn() -> Valley {
+  var world = first_night([6, 5, 4, 2])
+  for _ in 0..2 { expect world.fill(:toe) }
+  world.begin_next_flood()
+  world
+}
+
+test "the alarm stops as soon as the crest is raised, and a crest that's left too low is cut" {
+  set_time_limit(240s)
+  var world = second_dawn()
+  run_until(edit world, now => now.steps == 23 * 60)
+  expect news(world) == over_the_top
+  run_until(edit world, now => now.steps == 24 * 60)
+
+  var left_low = copy world
+  run_until(edit left_low, now => now.phase is not :flooding)
+  expect left_low.phase == :collapsing(:overtopped) and left_low.flood.seconds.to_fixed(1) == "60.1"
+
+  world.bags.lay(17)
+  while world.phase is :flooding {
+    expect news(world) != over_the_top
+    world.step()
+  }
+
+  expect news(world).starts_with("The bank held. The nearest tunnel stopped 6.18 m short")
+}
+
+test "a bag's splash on a crest that's high enough sets off no alarm, and never cuts it" {
+  set_time_limit(240s)
+  var world = second_dawn(), times_laid = 0
+  world.bags.lay(17)
+  while world.phase is :flooding {
+    if world.steps >= 24 * 60 and world.steps % 60 == 0 and times_laid < 25 {
+      if world.bags.stacks[16] == 0 {
+        world.bags.lay(16)
+        times_laid += 1
+      } else {
+        world.bags.take_back(16)
+      }
+    }
+
+    world.step()
+    expect news(world) != over_the_top
+  }
+
+  expect world.phase == :held and times_laid == 25
+}
