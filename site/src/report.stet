@@ -118,7 +118,7 @@ pub fn Report.new(world: Valley) -> Report {
     percent_passed: (world.flood.seconds / flood.flood_seconds * 100.0).to_int_clamped(0, 100),
     river: in_meters(world.river_level),
     forecast: forecast(world),
-    bank_top: in_meters(bank_top(world)),
+    bank_top: in_meters(world.crest_top()),
     crest: crest_of(world),
     stock: world.bags,
     missing: world.ground.missing.sum(),
@@ -139,20 +139,11 @@ fn forecast(world: Valley) -> Text {
   if world.is_between_floods() { "Next crests at {height}" } else { "Crests at {height}" }
 }
 
-fn bank_top(world: Valley) -> F64 {
-  var top = 0.0
-  for column in layout.crest_start..layout.crest_end {
-    top = max(top, world.surface.bed(column, world.bags))
-  }
-
-  top
-}
-
 fn crest_of(world: Valley) -> Crest {
   // Between floods, it's judged by the height of the coming one.
   claim if world.phase is :held and world.flood.number <= 2 {
     result
-      == (if bank_top(world) < [18.6, 20.0][world.flood.number - 1] {
+      == (if world.crest_top() < [18.6, 20.0][world.flood.number - 1] {
         :too_low
       } else {
         :high_enough
@@ -160,7 +151,7 @@ fn crest_of(world: Valley) -> Crest {
   }
 
   if world.phase is :collapsing(_) | :lost(_) { return :fallen }
-  if bank_top(world) < world.forecast().highest_to_come() { :too_low } else { :high_enough }
+  if world.crest_top() < world.forecast().highest_to_come() { :too_low } else { :high_enough }
 }
 
 fn boil_report(world: Valley, outlet: Outlet) -> BoilReport {
@@ -220,6 +211,9 @@ fn advice(world: Valley) -> Advice {
   } else {
     result is not :loose_sand
   }
+
+  // A splash, or water that's left on a crest that has been raised, is no cause for alarm.
+  claim if result is :over_the_top { world.river_level > world.crest_top() }
 
   conditions = Outlet.all.map(outlet => condition_of(world, outlet))
   if world.is_spilling() { return :over_the_top }

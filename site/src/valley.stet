@@ -214,6 +214,11 @@ pub fn Valley.step(edit self) {
       and @phase is not :lost(_)
   }
 
+  // A river that's no higher than the crest's top never cuts it, or brings that any nearer.
+  claim @river_level > @crest_top()
+    or (identical((@spilled, @spill_seconds), old (@spilled, @spill_seconds))
+      and not (old @phase is :flooding and @phase is :collapsing(:overtopped)))
+
   // Once it's decided, it stays decided.
   claim match old @phase {
     :flooding => true
@@ -292,6 +297,18 @@ fn Valley.move_surface_water(edit self) {
   if @phase is :flooding | :held { @surface.drain() }
   @spilled += @spill() * step_seconds
   if @is_spilling() { @spill_seconds += step_seconds }
+}
+
+// The height of the crest's tallest stack, or else of its land.
+pub fn Valley.crest_top(self) -> F64 {
+  claim result.is_nan() or every column in 48..57 { result >= @surface.bed(column, @bags) }
+
+  var highest = 0.0
+  for column in layout.crest_start..layout.crest_end {
+    highest = max(highest, @surface.bed(column, @bags))
+  }
+
+  highest
 }
 
 // How much water is running down the dry side of the bank each second.

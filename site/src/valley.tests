@@ -241,6 +241,36 @@ test "a crest that's left alone is cut just when the flood is higher than its ta
   expect valley.phase == (if is_too_low { :collapsing(:overtopped) } else { :held })
 }
 
+type CrestSlot = Int where 16 <= it <= 18
+type CrestMove = lay(CrestSlot) | take_back(CrestSlot)
+
+test "however bags are moved on a crest that stays high enough, there's no alarm and no cut" (
+  is_last_flood: Bool,
+  tallest: CrestSlot,
+  moves: [CrestMove; 8],
+) {
+  set_time_limit(240s)
+  (number, needed) = if is_last_flood { (3, 2) } else { (2, 1) }
+  var valley = Valley(1, number), steps = 0
+  lay_stack(edit valley, tallest, needed)
+  while valley.phase is :flooding {
+    if steps % 30 == 0 {
+      match moves[steps / 30 % 8] {
+        :lay(slot) => valley.bags.lay(slot)
+        :take_back(slot) => if slot != tallest or valley.bags.stacks[slot] > needed {
+          valley.bags.take_back(slot)
+        }
+      }
+    }
+
+    step_above_ground(edit valley)
+    steps += 1
+    expect not valley.is_spilling()
+  }
+
+  expect valley.phase == :held
+}
+
 test "all night after a fall, the page calls the farm flooded when it is, and not while it's dry" {
   set_time_limit(240s)
   (failure, falls_at) = (each(Failure.undermined, Failure.overtopped), each(10.0, 40.0, 80.0))
