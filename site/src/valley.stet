@@ -32,6 +32,11 @@ const caving_gap = 2
 // that in the end, and sooner than a flood's crest passes.
 const most_spill = 25.0
 const longest_spill_seconds = 40.0
+
+// A dip between two stacks can hold the spill back until too little of the flood is left for that.
+// So a crest also goes once it has been under the river for this long.
+const longest_submerged_seconds = 50.0
+
 const collapse_seconds = 14.0
 
 pub type Failure = undermined | overtopped
@@ -56,6 +61,7 @@ pub type Valley {
   pub readonly loosened_at: Int? = none,
   spilled: F64 = 0.0,
   spill_seconds: F64 = 0.0,
+  submerged_seconds: F64 = 0.0,
   rng: Rng,
 }
   claim @boils.size == layout.outlet_count
@@ -156,7 +162,8 @@ pub fn Valley.fill_near(edit self, spot: Cell) -> Bool {
 pub fn Valley.begin_next_flood(edit self) {
   require @is_between_floods()
   claim @flood.number == old @flood.number + 1 and @flood.seconds == 0.0
-  claim @phase is :flooding and @spilled == 0.0 and @spill_seconds == 0.0 and @loosened_at is none
+  claim @phase is :flooding and @spilled == 0.0 and @spill_seconds == 0.0
+  claim @submerged_seconds == 0.0 and @loosened_at is none
   claim identical(@ground, old @ground) and bags.is_replenished(old @bags, @bags)
   claim every at, spot in @boils {
     spot.strength == (old @boils)[at].strength and spot.strain == 0.0 and spot.signs.overload == 0.0
@@ -216,8 +223,10 @@ pub fn Valley.step(edit self) {
 
   // A river that's no higher than the crest's top never cuts it, or brings that any nearer.
   claim @river_level > @crest_top()
-    or (identical((@spilled, @spill_seconds), old (@spilled, @spill_seconds))
-      and not (old @phase is :flooding and @phase is :collapsing(:overtopped)))
+    or (identical(
+      (@spilled, @spill_seconds, @submerged_seconds),
+      old (@spilled, @spill_seconds, @submerged_seconds),
+    ) and not (old @phase is :flooding and @phase is :collapsing(:overtopped)))
 
   // Once it's decided, it stays decided.
   claim match old @phase {
@@ -245,8 +254,7 @@ fn Valley.enter(edit self, phase: Phase) {
 fn Valley.next_phase(self) -> Phase? {
   match @phase {
     :flooding if @is_undermined() => :collapsing(:undermined)
-    :flooding if @spilled > most_spill or @spill_seconds > longest_spill_seconds =>
-      :collapsing(:overtopped)
+    :flooding if @is_cut_through() => :collapsing(:overtopped)
     :flooding if @flood.is_over() => :held
     :collapsing(failure) if @phase_seconds > collapse_seconds => :lost(failure)
     else => none
@@ -269,6 +277,13 @@ fn Valley.is_undermined(self) -> Bool {
   false
 }
 
+fn Valley.is_cut_through(self) -> Bool {
+  @is_river_over_crest()
+    and (@spilled > most_spill
+      or @spill_seconds > longest_spill_seconds
+      or @submerged_seconds > longest_submerged_seconds)
+}
+
 // The river stays up while the bank collapses, and then ebbs.
 fn Valley.move_river(edit self) {
   if @phase is :flooding {
@@ -285,6 +300,7 @@ fn Valley.move_surface_water(edit self) {
     surface: @surface,
     spilled: @spilled,
     spill_seconds: @spill_seconds,
+    submerged_seconds: @submerged_seconds,
   })
 
   @surface.set_river(@river_level)
@@ -295,6 +311,9 @@ fn Valley.move_surface_water(edit self) {
   if @phase is :collapsing(_) { @surface.slump() }
   @surface.flow(@bags)
   if @phase is :flooding | :held { @surface.drain() }
+  if not @is_river_over_crest() { return }
+
+  @submerged_seconds += step_seconds
   @spilled += @spill() * step_seconds
   if @is_spilling() { @spill_seconds += step_seconds }
 }
@@ -316,7 +335,10 @@ pub fn Valley.spill(self) -> F64 {
   @surface.depths[layout.crest_end] * @surface.speeds[layout.crest_end]
 }
 
-pub fn Valley.is_spilling(self) -> Bool { @spill() > 0.05 }
+// Water can run off the crest without this, as when a bag splashes it, but that does no harm.
+fn Valley.is_river_over_crest(self) -> Bool { @river_level > @crest_top() }
+
+pub fn Valley.is_spilling(self) -> Bool { @is_river_over_crest() and @spill() > 0.05 }
 
 fn Valley.take_turn(edit self) {
   claim every outlet: Outlet {

@@ -241,6 +241,17 @@ test "a crest that's left alone is cut just when the flood is higher than its ta
   expect valley.phase == (if is_too_low { :collapsing(:overtopped) } else { :held })
 }
 
+test "how soon the last flood cuts a low crest depends on where its bags lie" {
+  set_time_limit(120s)
+  (stacks, seconds) =
+    each(([0, 0, 0], "24.8"), ([0, 0, 1], "61.3"), ([1, 1, 1], "62.8"), ([1, 0, 1], "68.6"))
+  var valley = Valley(1, 3)
+  for at, height in stacks { lay_stack(edit valley, 16 + at, height) }
+  while valley.phase is :flooding { step_above_ground(edit valley) }
+  expect valley.phase == :collapsing(:overtopped) and valley.flood.seconds.to_fixed(1) == seconds
+  expect valley.river_level > valley.crest_top()
+}
+
 type CrestSlot = Int where 16 <= it <= 18
 type CrestMove = lay(CrestSlot) | take_back(CrestSlot)
 
