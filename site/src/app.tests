@@ -1,5 +1,5 @@
 import shading { Rgb, rgb }
-import test_tabs { BrowserTab, css, open_blank_tab, wait }
+import test_tabs { BrowserTab, css, open_blank_tab, role, wait }
 
 with test_tabs
 
@@ -551,6 +551,36 @@ test "Fill's tooltip hides no tunnel's length, and blocks no button that it lies
   tab.click("Cap the bank toe")
   wait(400ms)
   expect figure(tab, "#bags strong") == 23
+}
+
+fn show_tooltip(tab: BrowserTab, button: Str) {
+  tab.hover(css("h2", text: "Crest"))
+  wait(400ms)
+  tab.hover(button)
+  wait(400ms)
+  expect tab.is_visible(role(:tooltip))
+}
+
+test "with Cap's tooltip showing, one click on Fill buries a bag" {
+  set_time_limit(900s)
+  (width, height) = each((1200, 700), (1024, 768), (1280, 551))
+  tab = open_first_night(6)
+  tab.resize(width, height)
+  show_tooltip(tab, "Cap the fence post")
+  tab.click("Fill the fence post")
+  wait(400ms)
+  expect tab.texts(css("#grains strong, .at-post p")) == ["496", "1.40 m of tunnel"]
+  expect tab.has_text(css("#bags"), "1 buried")
+}
+
+test "with Cap's tooltip showing, one click on Ring lays its two bags" {
+  set_time_limit(480s)
+  tab = open_valley()
+  tab.resize(600, 900)
+  show_tooltip(tab, "Cap the fence post")
+  tab.click("Ring the fence post")
+  wait(400ms)
+  expect tab.texts(css(bag_figures)) == ["34", "2 laid", "0 torn", "0 buried"]
 }
 
 test "the night's longer forecast fits a narrow phone" {
