@@ -1,5 +1,5 @@
 import shading { Rgb, rgb }
-import test_tabs { BrowserTab, css, open_blank_tab, role, wait }
+import test_tabs { BoundingBox, BrowserTab, css, open_blank_tab, role, wait }
 
 with test_tabs
 
@@ -581,6 +581,56 @@ test "with Cap's tooltip showing, one click on Ring lays its two bags" {
   tab.click("Ring the fence post")
   wait(400ms)
   expect tab.texts(css(bag_figures)) == ["34", "2 laid", "0 torn", "0 buried"]
+}
+
+// The middle of the part that two boxes share.
+fn meeting_point(a: BoundingBox, b: BoundingBox) -> (F64, F64) {
+  (
+    (max(a.x, b.x) + min(a.x + a.width, b.x + b.width)) / 2.0,
+    (max(a.y, b.y) + min(a.y + a.height, b.y + b.height)) / 2.0,
+  )
+}
+
+fn show_tooltip_by_keys(tab: BrowserTab, button: Str) {
+  tab.hover(css("h2", text: "Crest"))
+  tab.press_in(button, "shift+tab")
+  tab.press("tab")
+  wait(400ms)
+}
+
+test "no tooltip stays over a button that the pointer has moved to, however it was brought up" {
+  set_time_limit(900s)
+  tab = open_first_night(6)
+  var moves = 0
+  for (width, height) in [(1200, 700), (375, 553)] {
+    tab.resize(width, height)
+
+    // There's one button for each tooltip, since the outlets' cards are all alike.
+    for name in [
+      "Raise the crest",
+      "Fill the fence post",
+      "Ring the fence post",
+      "Cap the fence post",
+      "Clear the bank toe",
+    ] {
+      show_tooltip(tab, name)
+      tip = tab.bounding_box(role(:tooltip))
+      for box in tab.bounding_boxes(css("button")).filter(box => box.overlaps(tip)) {
+        for is_by_keys in [false, true] {
+          if is_by_keys { show_tooltip_by_keys(tab, name) } else { show_tooltip(tab, name) }
+          expect tab.bounding_box(role(:tooltip)) == tip
+          (x, y) = meeting_point(box, tip)
+          tab.point_at(css("body"), x, y)
+          wait(400ms)
+          expect not (tab.is_visible(role(:tooltip))
+            and tab.bounding_box(role(:tooltip)).overlaps(box))
+          moves += 1
+        }
+      }
+    }
+  }
+
+  expect moves >= 10
 }
 
 test "the night's longer forecast fits a narrow phone" {
