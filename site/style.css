@@ -55,8 +55,8 @@ canvas:focus-visible ~ header #keys { display: block; }
   .posts footer:has(.fill) { display: grid; grid-template-columns: 1fr 1fr; }
 }
 
-/* Fill's tooltip is beside it, clear of the tunnels' lengths. It mustn't block the next button. */
-.floating-panel:is([data-side=left], [data-side=right]) { pointer-events: none; }
+/* A tooltip may lie over a button or a tunnel, so the pointer goes through it. */
+.floating-panel { pointer-events: none; }
 
 /* Each weak spot has the color that its tunnel is lit in. */
 #crest { grid-column: 2; }
