@@ -1,12 +1,14 @@
 import shading { Rgb, rgb }
 import test_tabs { BoundingBox, BrowserTab, css, open_blank_tab, role, wait }
+import ./picture/staging
 
 with test_tabs
 
 // Drawing in software is slow, so it's off except just before a look.
-fn open_valley() -> BrowserTab {
+fn open_valley(has_touch: Bool = false) -> BrowserTab {
   tab = open_blank_tab()
   tab.add_gpu()
+  if has_touch { tab.add_touch_screen() }
   tab.resize(900, 420)
   tab.set_frame_rate(5)
   tab.visit("/")
@@ -436,8 +438,8 @@ test "by night, Fill shortens the light, and Try again undoes it after the next 
   expect tab.texts(css("#river h2, #grains strong, #bags strong")) == ["Flood 1 of 3", "0", "36"]
 }
 
-fn open_first_night(toe_courses: Int) -> BrowserTab {
-  tab = open_valley()
+fn open_first_night(toe_courses: Int, has_touch: Bool = false) -> BrowserTab {
+  tab = open_valley(has_touch: has_touch)
   for _ in 0..toe_courses { tab.click("Ring the bank toe") }
   tab.click("Hurry")
   wait(21s)
@@ -697,4 +699,87 @@ test "the panels fit a phone" {
   for selector in ["header", ".posts", ".at-post"] {
     expect not tab.overflows_horizontally(css(selector))
   }
+}
+
+test "on a phone that's held sideways, a tap reaches every button" {
+  set_time_limit(900s)
+  tab = open_first_night(6, has_touch: true)
+  tab.resize(568, 320)
+  tab.tap("Next flood")
+  wait(400ms)
+  expect tab.texts(css("#river h2")) == ["Flood 2 of 3"]
+  for pace in ["Pause", "Play", "Hurry"] {
+    tab.tap(pace)
+    expect tab.attribute(pace, "aria-pressed") == "true"
+  }
+
+  expect test_tabs.becomes_true(30s, () => tab.is_visible("Try again"))
+  tab.tap("Try again")
+  wait(400ms)
+  expect tab.texts(css("#river h2, #grains strong")) == ["Flood 1 of 3", "556"]
+
+  var labels: List<Text> = ["Raise the crest", "Clear the crest"]
+  for name in ["bank toe", "fence post", "molehill", "old stump"] {
+    for verb in ["Cap", "Clear", "Ring", "Fill"] { labels.push("{verb} the {name}") }
+  }
+
+  // The molehill has no tunnel to fill.
+  for label in labels.filter(label => label != "Fill the molehill") {
+    before = figure(tab, "#bags strong")
+    tab.tap(label)
+    wait(200ms)
+    expect figure(tab, "#bags strong") != before
+  }
+
+  tab.tap("Start a new winter")
+  wait(400ms)
+  expect tab.texts(css("#grains strong, #bags strong")) == ["0", "36"]
+}
+
+// Where a place in the cross-section is in the window.
+fn on_screen(tab: BrowserTab, x: F64, y: F64) -> (F64, F64) {
+  canvas = tab.bounding_box(css("canvas"))
+  camera = staging.camera_for(F32(canvas.width / canvas.height))
+  cell = canvas.width / F64(camera.size.x)
+  ((x - F64(camera.top_left.x)) * cell, (F64(camera.top_left.y) - y) * cell)
+}
+
+test "on a small phone, a deep tunnel is seen lit, and a tap fills it" {
+  set_time_limit(900s)
+  (width, height) = each((375, 553), (320, 553), (568, 320))
+  tab = open_first_night(6, has_touch: true)
+  tab.resize(width, height)
+  tab.click("Hurry")
+  wait(2s)
+  draw(tab)
+  (x, y) = on_screen(tab, 58.5, -25.5)
+
+  // The tunnel is about a pixel wide here, so it's compared with the dark sand below it.
+  below = on_screen(tab, 58.5, -35.5).1
+  expect tab.color_at(css("canvas"), x, y).r > tab.color_at(css("canvas"), x, below).r + 70
+
+  tab.finger_down(css("canvas"), x, y)
+  tab.finger_up()
+  wait(400ms)
+  expect tab.texts(css(".at-toe p, #grains strong, {bag_figures}"))
+    == ["496", "23", "12 laid", "0 torn", "1 buried", "19.20 m of tunnel"]
+}
+
+test "in a short window, clicks reach the deepest branch and the crest" {
+  set_time_limit(900s)
+  tab = open_first_night(6)
+  tab.resize(1280, 551)
+  for place in [(58.5, -25.5), (52.5, 18.0)] {
+    (x, y) = on_screen(tab, place.0, place.1)
+    tab.point_at(css("canvas"), x, y)
+    tab.pointer_down()
+    tab.pointer_up()
+    wait(400ms)
+  }
+
+  expect tab.texts(css(".at-toe p, #grains strong, {bag_figures}"))
+    == ["496", "22", "13 laid", "0 torn", "1 buried", "19.20 m of tunnel"]
+  expect tab.texts(css("#river h2, #crest p, #crest small"))
+    == ["Flood 1 of 3", "High enough", "3.95 m"]
+  expect ways_on(tab) == ["Next flood", "Start a new winter"]
 }
