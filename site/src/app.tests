@@ -783,3 +783,85 @@ test "in a short window, clicks reach the deepest branch and the crest" {
     == ["Flood 1 of 3", "High enough", "3.95 m"]
   expect ways_on(tab) == ["Next flood", "Start a new winter"]
 }
+
+// Boxes that only touch can differ by this much from rounding.
+const slack = 0.05
+
+fn shrunk(box: BoundingBox) -> BoundingBox {
+  BoundingBox {
+    x: box.x + slack,
+    y: box.y + slack,
+    width: box.width - slack * 2.0,
+    height: box.height - slack * 2.0,
+  }
+}
+
+fn is_inside(box: BoundingBox, outer: BoundingBox) -> Bool {
+  inner = shrunk(box)
+  outer.x <= inner.x <= outer.x + outer.width - inner.width
+    and outer.y <= inner.y <= outer.y + outer.height - inner.height
+}
+
+// From the top of two bags on the crest to the ragged foot of the sand.
+fn bank_and_sand(tab: BrowserTab) -> BoundingBox {
+  ((left, top), (right, bottom)) = (on_screen(tab, 0.0, 21.5), on_screen(tab, 180.0, -39.5))
+  BoundingBox { x: left, y: top, width: right - left, height: bottom - top }
+}
+
+// Each of these is whole and in the window, and no two overlap.
+fn expect_all_in_view(tab: BrowserTab, width: Int, height: Int) {
+  tab.resize(width, height)
+  window = BoundingBox { x: 0.0, y: 0.0, width: F64(width), height: F64(height) }
+  ground = bank_and_sand(tab)
+  expect ground.width >= 300.0
+
+  // The bank and the sand are drawn on to the window's sides.
+  band = BoundingBox { ..ground, x: 0.0, width: window.width }
+  parts =
+    tab.bounding_boxes(css("h1, .story p, .story small, button, section > :not(footer)")) + [band]
+  expect is_inside(ground, window)
+  for at, part in parts {
+    expect is_inside(part, window) and not parts[..at].any(other => other.overlaps(shrunk(part)))
+  }
+
+  for panel in tab.bounding_boxes(css("section")) {
+    expect is_inside(panel, window) and not shrunk(panel).overlaps(band)
+    expect parts.all(part => is_inside(part, panel) or not shrunk(part).overlaps(panel))
+  }
+
+  expect not tab.overflows_horizontally(css("header, section, section > *, button"))
+}
+
+// These have the limits, common screens, and both sides of each size at which the styles change.
+fn expect_all_in_view_in_any_window(tab: BrowserTab) {
+  for width in [320, 375, 568, 640, 641, 760, 761, 1000, 1001, 1280, 2560] {
+    for height in [320, 480, 481, 553, 720, 760, 761, 1440] {
+      if width >= 568 or height >= 553 { expect_all_in_view(tab, width, height) }
+    }
+  }
+
+  expect_all_in_view(tab, 1280, 720)
+  expect (bank_and_sand(tab).width - 1280.0).abs() < slack
+}
+
+test "by day, nothing covers a button, a word, the bank or the sand, in any window" {
+  set_time_limit(900s)
+  tab = open_valley()
+  wait(24s)
+  tab.click("Pause")
+  expect tab.is_visible("That sand comes from a growing tunnel. Ring the boil to slow it.")
+  expect_all_in_view_in_any_window(tab)
+}
+
+test "by night, nothing covers a button, a word, the bank or the sand, in any window" {
+  set_time_limit(900s)
+  tab = open_first_night(6)
+  expect_all_in_view_in_any_window(tab)
+
+  // The keyboard brings up one more hint.
+  tab.press_in("Pause", "shift+tab")
+  expect tab.is_visible(css("#keys"))
+  for (width, height) in [(320, 553), (568, 320), (1280, 551), (1280, 720)] {
+    expect_all_in_view(tab, width, height)
+  }
+}
