@@ -1,6 +1,5 @@
 import shading { Rgb, rgb }
 import test_tabs { BoundingBox, BrowserTab, css, open_blank_tab, role, wait }
-import ./picture/staging
 
 with test_tabs
 
@@ -9,7 +8,7 @@ fn open_valley(has_touch: Bool = false) -> BrowserTab {
   tab = open_blank_tab()
   tab.add_gpu()
   if has_touch { tab.add_touch_screen() }
-  tab.resize(900, 420)
+  tab.resize(900, 542)
   tab.set_frame_rate(5)
   tab.visit("/")
   tab.set_gpu_drawing(false)
@@ -23,9 +22,9 @@ fn draw(tab: BrowserTab) {
   tab.set_gpu_drawing(false)
 }
 
-// In this window a cell is five pixels, and the top edge is 41 cells above the field.
+// In this window a cell is five pixels, and the top edge is 256 pixels above the field.
 fn color(tab: BrowserTab, x: F64, y: F64) -> Rgb {
-  seen = tab.color_at(css("canvas"), x * 5.0, (41.0 - y) * 5.0)
+  seen = tab.color_at(css("canvas"), x * 5.0, 256.0 - y * 5.0)
   rgb(F32(seen.r), F32(seen.g), F32(seen.b))
 }
 
@@ -146,7 +145,7 @@ test "a boil's heap is still there after the GPU has been lost" {
 }
 
 fn point_at(tab: BrowserTab, x: F64, y: F64) {
-  tab.point_at(css("canvas"), x * 5.0, (41.0 - y) * 5.0)
+  tab.point_at(css("canvas"), x * 5.0, 256.0 - y * 5.0)
 }
 
 fn click_at(tab: BrowserTab, x: F64, y: F64) {
@@ -476,8 +475,6 @@ test "by night, a click on a tunnel fills it there, and other clicks and keys st
   expect tab.texts(figures)
     == ["466", "21", "13 laid", "0 torn", "2 buried", "19.20 m of tunnel", "No tunnel"]
 
-  // A window this short has no hint.
-  tab.resize(900, 600)
   expect tab.has_text(css(".story"), "Click a tunnel to fill it there")
   tab.click("Next flood")
   wait(400ms)
@@ -604,7 +601,7 @@ test "no tooltip stays over a button that the pointer has moved to, however it w
   set_time_limit(900s)
   tab = open_first_night(6)
   var moves = 0
-  for (width, height) in [(1200, 700), (375, 553)] {
+  for (width, height) in [(1200, 700), (375, 553), (568, 320)] {
     tab.resize(width, height)
 
     // There's one button for each tooltip, since the outlets' cards are all alike.
@@ -736,12 +733,12 @@ test "on a phone that's held sideways, a tap reaches every button" {
   expect tab.texts(css("#grains strong, #bags strong")) == ["0", "36"]
 }
 
-// Where a place in the cross-section is in the window.
+// Where a place in the cross-section is in the window. It's 180 cells wide, and the 62 from 22 down
+// to -40 are in the middle of the room.
 fn on_screen(tab: BrowserTab, x: F64, y: F64) -> (F64, F64) {
-  canvas = tab.bounding_box(css("canvas"))
-  camera = staging.camera_for(F32(canvas.width / canvas.height))
-  cell = canvas.width / F64(camera.size.x)
-  ((x - F64(camera.top_left.x)) * cell, (F64(camera.top_left.y) - y) * cell)
+  room = tab.bounding_box(css(".room"))
+  cell = min(room.width / 180.0, room.height / 62.0)
+  (room.x + room.width / 2.0 + (x - 90.0) * cell, room.y + room.height / 2.0 - (y + 9.0) * cell)
 }
 
 test "on a small phone, a deep tunnel is seen lit, and a tap fills it" {
@@ -844,6 +841,16 @@ fn expect_all_in_view_in_any_window(tab: BrowserTab) {
   expect (bank_and_sand(tab).width - 1280.0).abs() < slack
 }
 
+// Where the picture is in several windows, ending with the smallest.
+fn rooms(tab: BrowserTab) -> List<BoundingBox> {
+  [(1920, 950), (1280, 551), (800, 1000), (900, 542), (375, 553), (568, 320)].map(
+    ((width, height)) => {
+      tab.resize(width, height)
+      tab.bounding_box(css(".room"))
+    }
+  )
+}
+
 test "by day, nothing covers a button, a word, the bank or the sand, in any window" {
   set_time_limit(900s)
   tab = open_valley()
@@ -858,10 +865,38 @@ test "by night, nothing covers a button, a word, the bank or the sand, in any wi
   tab = open_first_night(6)
   expect_all_in_view_in_any_window(tab)
 
-  // The keyboard brings up one more hint.
+  // The keyboard brings up one more hint, and so does a shift-click, which mustn't move the
+  // picture.
+  before = rooms(tab)
   tab.press_in("Pause", "shift+tab")
-  expect tab.is_visible(css("#keys"))
+  expect tab.is_visible(css("#keys")) and rooms(tab) == before
   for (width, height) in [(320, 553), (568, 320), (1280, 551), (1280, 720)] {
     expect_all_in_view(tab, width, height)
   }
+}
+
+test "the picture stays still as the words change, from dawn until after the bank has fallen" {
+  set_time_limit(900s)
+  tab = open_valley()
+  tab.click("Hurry")
+  at_dawn = rooms(tab)
+  var seen = Set<Text>()
+  for _ in 0..10 {
+    wait(2s)
+    seen.add(tab.texts(css(".story p"))[0])
+    expect rooms(tab) == at_dawn
+  }
+
+  expect seen.size >= 4 and tab.is_visible("Try again")
+}
+
+test "in a window that's below the limit, the page scrolls to the cards" {
+  set_time_limit(480s)
+  tab = open_valley()
+  tab.resize(568, 200)
+  tab.scroll_by(css("canvas"), 0.0, 500.0)
+  wait(400ms)
+  window = BoundingBox { x: 0.0, y: 0.0, width: 568.0, height: 200.0 }
+  expect is_inside(tab.bounding_box("Raise the crest"), window)
+  expect not tab.bounding_box(css("#crest")).overlaps(bank_and_sand(tab))
 }

@@ -3,7 +3,7 @@
 import browser
 import gpu
 import graphics
-import shading { vec2 }
+import shading { Camera2d, vec2 }
 import ./layout { Outlet, Slot }
 import ./orders { Order }
 import ./picture/scene { Scene }
@@ -25,6 +25,10 @@ pub table Pace | label: Str | speed: F64 {
 pub type Request = order(Order) | click(Point, Slot?) | fill(Outlet) | go_on(Way)
 
 var screen: HTMLCanvasElement? = none
+
+// The part of the screen that the panels leave free.
+var room: HTMLDivElement? = none
+
 pub var has_gpu: Bool? = none
 
 // A hidden tab gets no frames, so a change in this may be the only sign that a GPU has been lost.
@@ -49,8 +53,18 @@ pub fn give(order: Order) { ask(:order(order)) }
 
 pub fn set_pace(chosen: Pace) { @pace = chosen }
 
+// The room is measured each time, since it changes with the window and with the panels' words.
+fn current_camera() -> Camera2d? {
+  (whole, free) = ((try @screen).get_bounding_client_rect(), (try @room).get_bounding_client_rect())
+  staging.camera_for(
+    vec2(F32(whole.width), F32(whole.height)),
+    F32(free.y - whole.y),
+    F32(free.height),
+  )
+}
+
 fn point(event: PointerEvent) {
-  camera = staging.camera_for(F32(event.width / event.height))
+  camera = current_camera() else return
   place =
     camera.top_left + camera.size * vec2(F32(event.x / event.width), F32(event.y / event.height))
   (@aim, @pointer) = (orders.slot_at(place.x), staging.point_at(place))
@@ -120,9 +134,10 @@ task play {
 
 // A click on a tunnel lays no bag, so it has no ghost. The arrow keys still need theirs.
 fn draw(picture: Scene, canvas: HTMLCanvasElement, world: Valley) {
+  camera = current_camera() else return
   spot = if @pointer is some(at) { world.spot_at(at) } else { none }
   has_ghost = world.takes_orders() and (spot is none or @is_aimed_by_keys)
-  picture.draw(canvas, world, if has_ghost { @aim } else { none }, spot)
+  picture.draw(canvas, camera, world, if has_ghost { @aim } else { none }, spot)
 }
 
 fn advance(edit winter: Season, edit picture: Scene, real_seconds: F64) {
@@ -167,4 +182,5 @@ pub view Screen() {
     on.keydown={press_key(event)}
     on.contextmenu={event.prevent_default()}
   ></canvas>
+  <div class="room" on.mount={@room = element}></div>
 }

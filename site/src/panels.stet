@@ -1,4 +1,4 @@
-// The words, figures and buttons that lie over the picture.
+// The words, figures and buttons that lie above and below the cross-section.
 import icons { Icon }
 import ./flood { flood_count }
 import ./game { Pace }

@@ -2,7 +2,7 @@
 import browser
 import gpu
 import graphics
-import shading { black, mix }
+import shading { Camera2d, black, mix }
 import ../layout { Cell, Outlet, Slot }
 import ../valley { Valley }
 import ./currents { Currents }
@@ -67,9 +67,15 @@ pub fn Scene.follow(edit self, world: Valley, seconds: F32) {
   if world.phase is not :flooding { @lit_reach += light_speed * seconds }
 }
 
-pub fn Scene.draw(self, canvas: HTMLCanvasElement, world: Valley, aim: Slot?, spot: Cell?) {
+pub fn Scene.draw(
+  self,
+  canvas: HTMLCanvasElement,
+  camera: Camera2d,
+  world: Valley,
+  aim: Slot?,
+  spot: Cell?,
+) {
   frame = graphics.Frame.new(canvas)
-  camera = staging.camera_for(F32(frame.width) / F32(frame.height))
   stage = Stage {
     pixel: camera.size.x / F32(frame.width),
     time: F32(@time),

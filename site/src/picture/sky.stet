@@ -8,7 +8,7 @@ import ./shapes { billows, tile_random, to_box, to_line, to_oval }
 import ./staging { Stage }
 
 const sun_at = vec2(104, 27)
-const moon_at = vec2(97, 34)
+const moon_at = vec2(97, 26)
 
 pub fn draw(edit pass: RenderPass, stage: Stage) {
   pass.fill(pixel => {

@@ -7,19 +7,22 @@ pub const width = F32(layout.columns)
 pub const sand_top = F32(-layout.clay_depth)
 pub const sand_bottom = F32(-layout.clay_depth - layout.rows)
 
-// Any window shows at least this much from top to bottom.
-const least_height: F32 = 84
+// No panel covers what's between these, from two bags on the crest to the sand's ragged foot.
+const highest_clear: F32 = 22
+const lowest_clear = sand_bottom - 3
 
 // `storm` and `night` run from 0.0 to 1.0, and `pixel` is a pixel's size in cells.
 pub data Stage { pixel: F32, time: F32, storm: F32, night: F32 }
 
-// The whole cross-section is always in view. The camera's height is negative, so that y runs up.
-pub fn camera_for(aspect: F32) -> Camera2d {
-  height = max(width / aspect, least_height)
-  bottom = sand_bottom - 6 - (height - least_height) * 0.4
+// The whole cross-section is in the middle of the room that the panels leave, as large as it fits.
+// That's a band across the canvas, and these are all in pixels. The camera's height is negative, so
+// that y runs up.
+pub fn camera_for(canvas: Vec2, room_top: F32, room_height: F32) -> Camera2d {
+  cell = min(canvas.x / width, room_height / (highest_clear - lowest_clear))
+  top = (highest_clear + lowest_clear) / 2 + (room_top + room_height / 2) / cell
   Camera2d {
-    top_left: vec2((width - height * aspect) / 2, bottom + height),
-    size: vec2(height * aspect, -height),
+    top_left: vec2((width - canvas.x / cell) / 2, top),
+    size: vec2(canvas.x, -canvas.y) / cell,
   }
 }
 
