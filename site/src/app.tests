@@ -361,7 +361,9 @@ test "rings hold the first flood, and the next one is higher than the bank" {
   }
 
   tab.click("Hurry")
-  wait(21s)
+  wait(14s)
+  expect tab.is_visible("Sand is coming loose underground. A tunnel is growing.")
+  wait(7s)
   expect tab.has_text(css(".story p"), "The bank held. The nearest tunnel stopped")
   expect tab.attribute("Play", "aria-pressed") == "true"
   expect ways_on(tab) == ["Next flood", "Start a new winter"]
