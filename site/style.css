@@ -116,7 +116,7 @@ canvas:focus-visible ~ header #keys { display: block; }
   .story .row { width: 100%; }
   .figures section { display: block; padding-inline: 0.25rem; }
   .figures h2 { letter-spacing: 0; }
-  #river small { white-space: normal; }
+  #river small { white-space: normal; text-wrap: balance; }
   .posts section { margin-inline: 1px; padding-inline: 0.15rem; }
   .posts h2 { font-size: 0.65rem; letter-spacing: 0; text-transform: none; }
   .posts p { min-height: 2lh; }
