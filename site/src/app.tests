@@ -902,3 +902,80 @@ test "in a window that's below the limit, the page scrolls to the cards" {
   expect is_inside(tab.bounding_box("Raise the crest"), window)
   expect not tab.bounding_box(css("#crest")).overlaps(bank_and_sand(tab))
 }
+
+test "Space and Delete work as Enter and Backspace do, and neither works with Ctrl or Alt" {
+  set_time_limit(480s)
+  tab = open_valley()
+  tab.click("Pause")
+  tab.focus(css("canvas"))
+  for (keys, bags_left, condition) in [
+    ("right space space", "34", "Capped"),
+    ("ctrl+enter", "34", "Capped"),
+    ("alt+backspace", "34", "Capped"),
+    ("delete", "35", "Capped"),
+    ("delete", "36", "Quiet"),
+  ] {
+    for key in keys.words() { tab.press(key) }
+    wait(400ms)
+    expect tab.texts(css("#bags strong, .at-toe p")) == [bags_left, condition]
+  }
+}
+
+test "Raise stops at six bags, and one Clear takes them all back" {
+  set_time_limit(480s)
+  tab = open_valley()
+  tab.click("Pause")
+  for _ in 0..6 { tab.click("Raise the crest") }
+  wait(400ms)
+  expect tab.texts(css("#bags strong, #crest small")) == ["30", "5.70 m"]
+  expect tab.is_disabled("Raise the crest")
+
+  tab.click("Clear the crest")
+  wait(400ms)
+  expect tab.texts(css("#bags strong, #crest small")) == ["36", "3.60 m"]
+  expect tab.is_disabled("Clear the crest")
+}
+
+test "Next flood and Try again each set the pace to Play" {
+  set_time_limit(900s)
+  tab = open_first_night(6)
+  expect tab.attribute("Pause", "aria-pressed") == "true"
+  tab.click("Next flood")
+  wait(400ms)
+  expect tab.attribute("Play", "aria-pressed") == "true"
+
+  tab.click("Hurry")
+  expect test_tabs.becomes_true(30s, () => tab.is_visible("Try again"))
+  tab.click("Hurry")
+  expect tab.attribute("Hurry", "aria-pressed") == "true"
+  tab.click("Try again")
+  wait(400ms)
+  expect tab.attribute("Play", "aria-pressed") == "true"
+  expect tab.texts(css("#grains strong, #bags strong")) == ["556", "24"]
+}
+
+test "after the first flood is lost, Try again takes back the bags that were laid in it" {
+  set_time_limit(900s)
+  tab = open_valley()
+  for label in ["Raise the crest", "Ring the old stump", "Hurry"] { tab.click(label) }
+  expect test_tabs.becomes_true(30s, () => tab.is_visible("Try again"))
+  expect tab.has_text(css(".story p"), "This is the tunnel that brought")
+  expect figure(tab, "#bags strong") == 33
+
+  tab.click("Try again")
+  wait(400ms)
+  expect tab.texts(css("#river h2, #grains strong, {bag_figures}, #crest small"))
+    == ["Flood 1 of 3", "0", "36", "0 laid", "0 torn", "0 buried", "3.60 m"]
+}
+
+test "the flood waits while the tab is hidden" {
+  set_time_limit(480s)
+  tab = open_valley()
+  wait(4400ms)
+  tab.hide()
+  wait(1m)
+  tab.show()
+  wait(500ms)
+  river = tab.texts(css("#river strong"))[0].cut(' ').0.to_float() else panic("it's in meters")
+  expect 0.6 < river < 1.2 and figure(tab, "#grains strong") == 0
+}

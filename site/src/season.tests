@@ -272,6 +272,55 @@ test "after the last flood is lost, Try again goes back to the second night" {
   expect season.world.bags.buried == 0 and season.world.bags.stacks[17] == 1
 }
 
+// Plays ground 1 as far as the last flood's start. Each later flood gets one order for the crest.
+fn at_last_dawn(second_crest: Order, last_crest: Order) -> Season {
+  var season = at_nightfall(1, [5, 5, 4, 3])
+  expect_night(season, 245, "The bank held. The nearest tunnel stopped 8.42 m short")
+  season.obey(:clear(:stump))
+  for outlet in [Outlet.toe, :toe, :post, :molehill, :stump] { fill_times(edit season, outlet, 1) }
+  expect_night(season, 47, "There are no tunnels.")
+
+  expect season.go_on(:next_flood, 9)
+  season.obey(second_crest)
+  build_rings(edit season, [0, 0, 0, 3])
+  run_to_night(edit season)
+  expect_night(season, 467, "The bank held. The nearest tunnel stopped 4.16 m short")
+  season.obey(:clear(:stump))
+  fill_times(edit season, :toe, 5)
+  expect Report(season.world).missing == 212
+
+  expect season.go_on(:next_flood, 9)
+  season.obey(last_crest)
+  build_rings(edit season, [0, 0, 0, 3])
+  season
+}
+
+test "a winter with both crest bags on the middle ends with the last flood held" {
+  set_time_limit(480s)
+  var season = at_last_dawn(:raise_crest, :raise_crest)
+  run_to_night(edit season)
+  expect Report(season.world).news
+    == "You held the winter's last flood. The nearest tunnel stopped 2.61 m short of the river."
+  expect Report(season.world).missing == 729 and bag_counts(season) == (0, 36, 0)
+  expect tunnels(season)
+    == ["29.40 m of tunnel", "6.20 m of tunnel", "2.00 m of tunnel", "1.60 m of tunnel"]
+}
+
+test "the same winter with one bag on each end of the crest ends with the crest cut" {
+  set_time_limit(480s)
+  var season = at_last_dawn(:lay(16), :lay(18))
+  expect (Report(season.world).crest.label, Report(season.world).bank_top) == ("Too low", "3.95 m")
+
+  while season.world.phase is :flooding { season.step() }
+  expect season.world.phase == :collapsing(:overtopped)
+    and 68.6 <= season.world.flood.seconds < 68.7
+  expect Report(season.world).missing == 684
+
+  run_to_night(edit season)
+  expect Report(season.world).news
+    == "The farm is flooded. The river came over the top of the bank."
+}
+
 fn crest_and_forecast(season: Season) -> (Str, Text) {
   (Report(season.world).crest.label, Report(season.world).forecast)
 }
