@@ -14,6 +14,8 @@ import ./strata
 import ./surface { Surface, step_seconds }
 import ./tracing
 
+part valley/crest
+
 // The ground takes one turn for every few steps of the water on top.
 pub const steps_per_turn = 3
 const turn_seconds = step_seconds * F64(steps_per_turn)
@@ -27,15 +29,6 @@ const catchment = 2.5
 
 // The riverbed caves in to a tunnel that comes within this many cells of it.
 const caving_gap = 2
-
-// The amount of water that can run over the crest before it cuts the bank away. Even a trickle does
-// that in the end, and sooner than a flood's crest passes.
-const most_spill = 25.0
-const longest_spill_seconds = 40.0
-
-// A dip between two stacks can hold the spill back until too little of the flood is left for that.
-// So a crest also goes once it has been under the river for this long.
-const longest_submerged_seconds = 50.0
 
 const collapse_seconds = 14.0
 
@@ -59,9 +52,7 @@ pub type Valley {
   pub readonly phase_seconds: F64 = 0.0,
   pub readonly steps: Int = 0,
   pub readonly loosened_at: Int? = none,
-  spilled: F64 = 0.0,
-  spill_seconds: F64 = 0.0,
-  submerged_seconds: F64 = 0.0,
+  crest_wear: Wear = Wear {},
   rng: Rng,
 }
   claim @boils.size == layout.outlet_count
@@ -162,8 +153,7 @@ pub fn Valley.fill_near(edit self, spot: Cell) -> Bool {
 pub fn Valley.begin_next_flood(edit self) {
   require @is_between_floods()
   claim @flood.number == old @flood.number + 1 and @flood.seconds == 0.0
-  claim @phase is :flooding and @spilled == 0.0 and @spill_seconds == 0.0
-  claim @submerged_seconds == 0.0 and @loosened_at is none
+  claim @phase is :flooding and is_unworn(@crest_wear) and @loosened_at is none
   claim identical(@ground, old @ground) and bags.is_replenished(old @bags, @bags)
   claim every at, spot in @boils {
     spot.strength == (old @boils)[at].strength and spot.strain == 0.0 and spot.signs.overload == 0.0
@@ -223,10 +213,8 @@ pub fn Valley.step(edit self) {
 
   // A river that's no higher than the crest's top never cuts it, or brings that any nearer.
   claim @river_level > @crest_top()
-    or (identical(
-      (@spilled, @spill_seconds, @submerged_seconds),
-      old (@spilled, @spill_seconds, @submerged_seconds),
-    ) and not (old @phase is :flooding and @phase is :collapsing(:overtopped)))
+    or (identical(@crest_wear, old @crest_wear)
+      and not (old @phase is :flooding and @phase is :collapsing(:overtopped)))
 
   // Once it's decided, it stays decided.
   claim match old @phase {
@@ -242,6 +230,7 @@ pub fn Valley.step(edit self) {
   if @steps % steps_per_turn == 0 { @take_turn() }
   if @ground.lifted > lifted_before { @loosened_at = @steps }
   @move_surface_water()
+  @wear_crest()
   if @next_phase() is some(phase) { @enter(phase) }
 }
 
@@ -277,13 +266,6 @@ fn Valley.is_undermined(self) -> Bool {
   false
 }
 
-fn Valley.is_cut_through(self) -> Bool {
-  @is_river_over_crest()
-    and (@spilled > most_spill
-      or @spill_seconds > longest_spill_seconds
-      or @submerged_seconds > longest_submerged_seconds)
-}
-
 // The river stays up while the bank collapses, and then ebbs.
 fn Valley.move_river(edit self) {
   if @phase is :flooding {
@@ -295,13 +277,7 @@ fn Valley.move_river(edit self) {
 }
 
 fn Valley.move_surface_water(edit self) {
-  claim identical(self, Valley {
-    ..old self,
-    surface: @surface,
-    spilled: @spilled,
-    spill_seconds: @spill_seconds,
-    submerged_seconds: @submerged_seconds,
-  })
+  claim identical(self, Valley { ..old self, surface: @surface })
 
   @surface.set_river(@river_level)
   for outlet in Outlet.all {
@@ -311,34 +287,7 @@ fn Valley.move_surface_water(edit self) {
   if @phase is :collapsing(_) { @surface.slump() }
   @surface.flow(@bags)
   if @phase is :flooding | :held { @surface.drain() }
-  if not @is_river_over_crest() { return }
-
-  @submerged_seconds += step_seconds
-  @spilled += @spill() * step_seconds
-  if @is_spilling() { @spill_seconds += step_seconds }
 }
-
-// The height of the crest's tallest stack, or else of its land.
-pub fn Valley.crest_top(self) -> F64 {
-  claim result.is_nan() or every column in 48..57 { result >= @surface.bed(column, @bags) }
-
-  var highest = 0.0
-  for column in layout.crest_start..layout.crest_end {
-    highest = max(highest, @surface.bed(column, @bags))
-  }
-
-  highest
-}
-
-// How much water is running down the dry side of the bank each second.
-pub fn Valley.spill(self) -> F64 {
-  @surface.depths[layout.crest_end] * @surface.speeds[layout.crest_end]
-}
-
-// Water can run off the crest without this, as when a bag splashes it, but that does no harm.
-fn Valley.is_river_over_crest(self) -> Bool { @river_level > @crest_top() }
-
-pub fn Valley.is_spilling(self) -> Bool { @is_river_over_crest() and @spill() > 0.05 }
 
 fn Valley.take_turn(edit self) {
   claim every outlet: Outlet {
