@@ -14,7 +14,7 @@ import ./strata
 import ./surface { Surface, step_seconds }
 import ./tracing
 
-part valley/crest
+part valley/seals, valley/cap_proof, valley/crest
 
 // The ground takes one turn for every few steps of the water on top.
 pub const steps_per_turn = 3
@@ -335,147 +335,6 @@ fn Valley.settle_seepage(edit self) {
   @seepage.settle(@ground)
 }
 
-pub fn Valley.is_running(self, outlet: Outlet) -> Bool {
-  @ground.has_burst(outlet) and @bags.cap(outlet) == 0
-}
-
-fn Valley.work_outlets(edit self) {
-  claim identical(self, Valley {
-    ..old self,
-    bags: @bags,
-    ground: @ground,
-    boils: @boils,
-    seepage: @seepage,
-  })
-
-  claim @seepage.flows_as(old @seepage)
-  claim is_only_cracked(old @ground, @ground)
-  claim are_seals_kept(old self, @bags, @ground, @seepage.heads)
-  claim every outlet: Outlet {
-    is_cast_up(old @ground, @ground, outlet, @seepage.outflow(outlet) > 0.0)
-  }
-
-  claim every cell in 0..cell_count {
-    @ground.carried[cell] == (old @ground).carried[cell]
-      or any outlet: Outlet { outlet.throat() == cell }
-  }
-
-  for at, outlet in Outlet.all {
-    invariant every other: Outlet { Int(other) < at or is_sealed_alike(old self, self, other) }
-    invariant are_seals_kept(old self, @bags, @ground, @seepage.heads)
-    invariant every other: Outlet {
-      is_cast_up(old @ground, @ground, other, Int(other) < at and @seepage.outflow(other) > 0.0)
-    }
-
-    // A cap that's torn elsewhere is too far away to change this one's pool.
-    prove outweighs_pool(@seepage.head_under(outlet), @surface, @bags, outlet)
-      == outweighs_pool(@seepage.head_under(outlet), @surface, old @bags, outlet)
-    @work_outlet(outlet)
-  }
-}
-
-// A running outlet brings up a grain, and a sealed one strains against its seal.
-fn Valley.work_outlet(edit self, outlet: Outlet) {
-  claim identical(self, Valley {
-    ..old self,
-    bags: @bags,
-    ground: @ground,
-    boils: @boils,
-    seepage: @seepage,
-  })
-
-  claim @seepage.flows_as(old @seepage)
-  claim is_only_cracked(old @ground, @ground)
-  claim every other: Outlet {
-    is_cast_up(old @ground, @ground, other, other == outlet and @seepage.outflow(outlet) > 0.0)
-  }
-
-  claim every cell in 0..cell_count {
-    @ground.carried[cell] == (old @ground).carried[cell] or outlet.throat() == cell
-  }
-
-  claim are_seals_kept(old self, @bags, @ground, @seepage.heads)
-  claim every other: Outlet { other == outlet or is_sealed_alike(old self, self, other) }
-
-  has_cast = @seepage.outflow(outlet) > 0.0 and @ground.cast_up(outlet)
-  @boils[Int(outlet)].watch(
-    if has_cast { 1.0 } else { 0.0 },
-    @seepage.outflow(outlet),
-    turn_seconds,
-  )
-
-  load = if @is_running(outlet) { 0.0 } else { @uplift(outlet) }
-  if @boils[Int(outlet)].bear(load, @seal_strength(outlet), turn_seconds) {
-    @bags.tear(outlet.slot())
-    @ground.burst(outlet)
-    @seepage.note_new_tunnel()
-  }
-}
-
-// The head under an outlet, less the water that helps to hold it down.
-pub fn Valley.uplift(self, outlet: Outlet) -> F64 {
-  claim if result > @seal_strength(outlet) { is_overloaded(self, @seepage.heads, outlet) }
-
-  (head, depth) = (@seepage.head_under(outlet), @surface.pool_depth(outlet, @bags))
-  prove every column in outlet.column - 4..=outlet.column + 4 {
-    if @bags.cap(outlet) > 0 and head - depth > 0.0 {
-      head - @surface.full_depth(column, @bags) >= head - depth
-    }
-  } by {
-    deeper_leaves_less(head, @surface.full_depth(column, @bags), depth)
-  }
-
-  proof deeper_leaves_less(head, @surface.depths[outlet.column], depth)
-  head - depth
-}
-
-// A running outlet has no seal to strain, though a cap that's put straight back takes up where the
-// last one left off.
-pub fn Valley.strain(self, outlet: Outlet) -> F64 {
-  if @is_running(outlet) { 0.0 } else { @boils[Int(outlet)].strain }
-}
-
-pub fn Valley.seal_strength(self, outlet: Outlet) -> F64 {
-  clay = if @ground.has_burst(outlet) { 0.0 } else { @boils[Int(outlet)].strength }
-  max(clay, cap_strength(@bags.cap(outlet)))
-}
-
-// Another bag on a cap never lets it bear less, even once that bag has pushed water off it.
-pub proof fn another_bag_never_weakens(before: Valley, after: Valley, outlet: Outlet) {
-  require has_one_more_bag(before, after, outlet)
-  claim after.seal_strength(outlet) >= before.seal_strength(outlet)
-  claim not (after.uplift(outlet) > before.uplift(outlet))
-
-  prove every column in outlet.column - 4..=outlet.column + 4 {
-    after.surface.full_depth(column, after.bags) >= before.surface.full_depth(column, before.bags)
-  } by {
-    keeps_full_depth(before, after, outlet, column)
-  }
-
-  spec was = before.surface.pool_depth(outlet, before.bags)
-  spec now = after.surface.pool_depth(outlet, after.bags)
-  prove not (now < was)
-  deeper_leaves_less(before.seepage.head_under(outlet), was, now)
-}
-
-proof fn keeps_full_depth(before: Valley, after: Valley, outlet: Outlet, column: layout.Column) {
-  require has_one_more_bag(before, after, outlet), (column - outlet.column).abs() <= 4
-  claim after.surface.full_depth(column, after.bags)
-    >= before.surface.full_depth(column, before.bags)
-
-  prove top(after, column - 3) >= top(before, column - 3)
-  prove top(after, column + 3) >= top(before, column + 3)
-  prove top(after, column) >= top(before, column)
-  prove top(before, column) >= before.surface.depths[column]
-  prove top(after, column) >= after.surface.depths[column]
-}
-
-// Rounding never makes deeper water leave more of the head to bear.
-proof fn deeper_leaves_less(head: F64, shallow: F64, deep: F64) {
-  claim if shallow <= deep and head - deep > 0.0 { head - shallow >= head - deep }
-  claim if not (deep < shallow) { not (head - deep > head - shallow) }
-}
-
 // The rest of this file defines the words that the claims use.
 
 // Some open cell is within 0.40 m of the riverbed, which is two cells, in any direction.
@@ -518,99 +377,4 @@ spec fn is_carried_by(before: Sand, after: Sand, heads: [F64]) -> Bool {
         or any outlet: Outlet { outlet.throat() == cell and gain(before, after, outlet) == 1 }
     }
   }
-}
-
-// The only stack that changes is an overloaded cap, which is torn whole and leaves its outlet open.
-// An outlet only opens if it's overloaded, or if a tunnel has dug out its throat.
-spec fn are_seals_kept(before: Valley, stock: Bags, ground: Sand, heads: [F64]) -> Bool {
-  require heads.size == cell_count
-
-  are_bags_kept = every slot, was in before.bags.stacks {
-    stock.stacks[slot] == was
-      or (stock.stacks[slot] == 0 and any outlet: Outlet {
-        outlet.slot() == slot and is_overloaded(before, heads, outlet) and ground.has_burst(outlet)
-      })
-  }
-
-  is_clay_kept = every outlet: Outlet {
-    if ground.has_burst(outlet) and not before.ground.has_burst(outlet) {
-      is_overloaded(before, heads, outlet)
-        or ground.missing[outlet.throat()] == sand.grains_per_cell
-    }
-  }
-
-  stock.pile == before.bags.pile and are_bags_kept and is_clay_kept
-}
-
-// The head, less the water that stands on the outlet, is too much for both its cap and its clay.
-// A cap also has the help of the whole pool that it stands in.
-spec fn is_overloaded(before: Valley, heads: [F64], outlet: Outlet) -> Bool {
-  require heads.size == cell_count
-
-  load = heads[outlet.throat()] - before.surface.depths[outlet.column]
-  cap = before.bags.stacks[outlet.slot()]
-  load > cap_strength(cap)
-    and (cap == 0 or outweighs_pool(heads[outlet.throat()], before.surface, before.bags, outlet))
-    and (before.ground.has_burst(outlet) or load > before.boils[Int(outlet)].strength)
-}
-
-spec fn outweighs_pool(head: F64, water: Surface, stock: Bags, outlet: Outlet) -> Bool {
-  opaque
-
-  every column in outlet.column - 4..=outlet.column + 4 {
-    head - water.full_depth(column, stock) > cap_strength(stock.stacks[outlet.slot()])
-  }
-}
-
-// The cap is one bag taller, and nothing within two places of it is lower than it was. The only
-// water that may have gone is what lay on the cap, no higher than what's on each side of it.
-spec fn has_one_more_bag(before: Valley, after: Valley, outlet: Outlet) -> Bool {
-  is_laid = every slot, was in before.bags.stacks {
-    after.bags.stacks[slot] == was + (if slot == outlet.slot() { 1 } else { 0 })
-  }
-
-  is_only_displaced = every column in outlet.column - 7..=outlet.column + 7 {
-    was = top(before, column)
-    lay_still = was <= top(before, column - 3) and was <= top(before, column + 3)
-    top(after, column) >= was
-      and (after.surface.depths[column] >= before.surface.depths[column]
-        or (column / 3 == outlet.slot() and lay_still))
-  }
-
-  is_laid
-    and is_only_displaced
-    and identical(after, Valley { ..before, bags: after.bags, surface: after.surface })
-}
-
-// How high a column's bags and water stand above the land.
-spec fn top(world: Valley, column: layout.Column) -> F64 {
-  F64(world.bags.stacks[column / 3]) * 1.75 + world.surface.depths[column]
-}
-
-spec fn is_sealed_alike(before: Valley, after: Valley, outlet: Outlet) -> Bool {
-  are_bags_alike = every slot in outlet.slot() - 2..=outlet.slot() + 2 {
-    after.bags.stacks[slot] == before.bags.stacks[slot]
-  }
-
-  are_bags_alike
-    and after.ground.has_burst(outlet) == before.ground.has_burst(outlet)
-    and identical(after.boils[Int(outlet)], before.boils[Int(outlet)])
-}
-
-// Cells may have opened, but none has closed or lost a grain.
-spec fn is_only_cracked(before: Sand, after: Sand) -> Bool {
-  identical(after.soil, before.soil)
-    and after.missing == before.missing
-    and every cell in 0..cell_count {
-      before.reach[cell] is none or after.reach[cell] == before.reach[cell]
-    }
-}
-
-spec fn is_cast_up(before: Sand, after: Sand, outlet: Outlet, is_rising: Bool) -> Bool {
-  if is_rising and before.carried[outlet.throat()] is not none {
-    return gain(before, after, outlet) == 1
-  }
-
-  gain(before, after, outlet) == 0
-    and after.carried[outlet.throat()] == before.carried[outlet.throat()]
 }
