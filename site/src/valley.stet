@@ -1,5 +1,5 @@
 // The whole simulation: a river, a bank, the ground under it, and the player's bags. It needs no
-// GPU.
+// GPU. This file has its state and what one step does, and each of its parts has one subject.
 import random { Rng }
 import ./bags { Bags }
 import ./boil { Boil, cap_strength }
@@ -14,7 +14,7 @@ import ./strata
 import ./surface { Surface, step_seconds }
 import ./tracing
 
-part valley/seals, valley/cap_proof, valley/crest
+part valley/phases, valley/dawn, valley/night_work, valley/seals, valley/cap_proof, valley/crest
 
 // The ground takes one turn for every few steps of the water on top.
 pub const steps_per_turn = 3
@@ -26,17 +26,6 @@ const crack_ease = 1.1
 // A boil draws on a longer stretch of the bank than its pool covers, so the pool fills this much
 // faster.
 const catchment = 2.5
-
-// The riverbed caves in to a tunnel that comes within this many cells of it.
-const caving_gap = 2
-
-const collapse_seconds = 14.0
-
-pub type Failure = undermined | overtopped
-
-pub type Phase = flooding | collapsing(Failure) | held | lost(Failure)
-
-pub fn Phase.is_night(self) -> Bool { self is :held | :lost(_) }
 
 // Bags keeps its own rules, so the page can move them directly. `loosened_at` is the latest of this
 // flood's steps in which a grain came loose.
@@ -70,104 +59,6 @@ pub fn Valley.new(seed: u16, number: FloodNumber) -> Valley {
     boils,
     flood: Flood { number },
     rng,
-  }
-}
-
-// The night after a flood that was held, with another still to come.
-pub fn Valley.is_between_floods(self) -> Bool { @phase is :held and @flood.number < flood_count }
-
-// The flood to get ready for. Between floods that's the next one, which hasn't begun to rise.
-pub fn Valley.forecast(self) -> Flood {
-  claim if @phase is :held and @flood.number <= 2 {
-    result.number == @flood.number + 1 and result.seconds == 0.0
-  } else {
-    identical(result, @flood)
-  }
-
-  if @is_between_floods() { Flood { number: @flood.number + 1 } } else { @flood }
-}
-
-pub fn Valley.takes_orders(self) -> Bool { @phase is :flooding or @is_between_floods() }
-
-pub fn Valley.can_fill(self, outlet: Outlet) -> Bool {
-  @is_between_floods() and @bags.pile > 0 and filling.can_fill(@ground, outlet)
-}
-
-// One press of Fill. Returns false if it did nothing.
-pub fn Valley.fill(edit self, outlet: Outlet) -> Bool {
-  spec is_night_shift = old @phase is :held and old @flood.number <= 2
-
-  claim result
-    == (is_night_shift and old @bags.pile > 0 and filling.is_fillable(old @ground, outlet))
-  claim result or identical(self, old self)
-  claim if result {
-    filling.is_filled(old @ground, @ground, outlet)
-      and @ground.put_back > old @ground.put_back
-      and @bags.pile == old @bags.pile - 1
-      and @bags.buried == old @bags.buried + 1
-      and @bags.stacks == old @bags.stacks
-  }
-
-  claim identical(self, Valley { ..old self, bags: @bags, ground: @ground, seepage: @seepage })
-
-  if not @can_fill(outlet) { return false }
-  @bags.bury()
-  filling.fill(edit @ground, outlet)
-  @seepage.note_new_tunnel()
-  true
-}
-
-// The cell that a click would fill around. Tunnels can only be clicked when Fill works.
-pub fn Valley.spot_at(self, at: Point) -> Cell? {
-  claim (result is not none)
-    == (@phase is :held and @flood.number <= 2 and pointing.is_on_tunnel(@ground, at))
-  claim if result is some(cell) { pointing.is_spot(@ground, at, cell) }
-
-  if @is_between_floods() { pointing.spot_at(@ground, at) } else { none }
-}
-
-// One click on a tunnel. Returns false if it did nothing.
-pub fn Valley.fill_near(edit self, spot: Cell) -> Bool {
-  require @is_between_floods(), @ground.is_open(spot)
-  claim result or identical(self, old self)
-  claim result == filling.has_filled(old @ground, @ground)
-  claim tracing.digger_of(old @ground, spot) is some(outlet)
-    and result == (old @bags.pile > 0 and filling.is_fillable_near(old @ground, outlet, spot))
-    and (not result or filling.is_filled_near(old @ground, @ground, outlet, spot))
-  claim @bags.buried == old @bags.buried + (if result { 1 } else { 0 })
-  claim @bags.stacks == old @bags.stacks and @bags.torn == old @bags.torn
-  claim every cell: Cell {
-    @ground.reach[cell] is none
-      or tracing.digger_of(@ground, cell) == tracing.digger_of(old @ground, cell)
-  }
-
-  claim identical(self, Valley { ..old self, bags: @bags, ground: @ground, seepage: @seepage })
-
-  if @bags.pile == 0 or not filling.fill_near(edit @ground, spot) { return false }
-  @bags.bury()
-  @seepage.note_new_tunnel()
-  true
-}
-
-// The next flood comes to the same ground and the same bags. All else starts afresh.
-pub fn Valley.begin_next_flood(edit self) {
-  require @is_between_floods()
-  claim @flood.number == old @flood.number + 1 and @flood.seconds == 0.0
-  claim @phase is :flooding and is_unworn(@crest_wear) and @loosened_at is none
-  claim identical(@ground, old @ground) and bags.is_replenished(old @bags, @bags)
-  claim every at, spot in @boils {
-    spot.strength == (old @boils)[at].strength and spot.strain == 0.0 and spot.signs.overload == 0.0
-  }
-
-  @bags.replace_lost()
-  self = Valley {
-    bags: @bags,
-    ground: @ground,
-    seepage: Seepage(),
-    surface: Surface(low_water),
-    boils: @boils.map(spot => spot.rested()),
-    flood: Flood { number: @flood.number + 1 },
-    rng: @rng,
   }
 }
 
@@ -232,38 +123,6 @@ pub fn Valley.step(edit self) {
   @move_surface_water()
   @wear_crest()
   if @next_phase() is some(phase) { @enter(phase) }
-}
-
-fn Valley.enter(edit self, phase: Phase) {
-  proved require phase is not :held or not has_reached_river(@ground)
-
-  (@phase, @phase_seconds) = (phase, 0.0)
-}
-
-fn Valley.next_phase(self) -> Phase? {
-  match @phase {
-    :flooding if @is_undermined() => :collapsing(:undermined)
-    :flooding if @is_cut_through() => :collapsing(:overtopped)
-    :flooding if @flood.is_over() => :held
-    :collapsing(failure) if @phase_seconds > collapse_seconds => :lost(failure)
-    else => none
-  }
-}
-
-fn Valley.is_undermined(self) -> Bool {
-  claim result == has_reached_river(@ground)
-
-  // This runs at every step, so it only looks at the cells that could be near enough.
-  for column in 0..=layout.riverbed_columns + caving_gap {
-    for row in 0..=caving_gap {
-      cell = cell_at(column, row)
-      if @ground.is_open(cell) and layout.squared_gap_to_river(cell) <= caving_gap * caving_gap {
-        return true
-      }
-    }
-  }
-
-  false
 }
 
 // The river stays up while the bank collapses, and then ebbs.
@@ -336,13 +195,6 @@ fn Valley.settle_seepage(edit self) {
 }
 
 // The rest of this file defines the words that the claims use.
-
-// Some open cell is within 0.40 m of the riverbed, which is two cells, in any direction.
-spec fn has_reached_river(ground: Sand) -> Bool {
-  any cell in 0..cell_count {
-    ground.reach[cell] is not none and layout.squared_gap_to_river(cell) <= 2 * 2
-  }
-}
 
 spec fn gain(before: Sand, after: Sand, outlet: Outlet) -> Int {
   after.heaps[Int(outlet)] - before.heaps[Int(outlet)]

@@ -1,6 +1,4 @@
-import ./bags { Stack }
 import ./orders { Order }
-import ./report { Report }
 
 fn run_for(edit valley: Valley, seconds: Int) {
   for _ in 0..seconds * 60 { valley.step() }
@@ -17,26 +15,6 @@ fn build_rings(edit valley: Valley) {
   }
 }
 
-test "left alone, the bank is undermined and the farm is flooded" {
-  set_time_limit(120s)
-  var valley = Valley(each(1, 2), 1)
-  run_flood(edit valley)
-  expect valley.phase == :collapsing(:undermined)
-  expect valley.surface.depths[170] == 0.0
-
-  run_for(edit valley, 15)
-  expect valley.phase == :lost(:undermined)
-  expect valley.surface.depths[170] > 2.0
-}
-
-test "rings save the same bank" {
-  set_time_limit(120s)
-  var valley = Valley(each(1, 2), 1)
-  build_rings(edit valley)
-  run_flood(edit valley)
-  expect valley.phase == :held and valley.ground.lifted > 0
-}
-
 test "a ring raises a pool, which slows both the water and the sand" {
   set_time_limit(120s)
   var open = Valley(1, 1)
@@ -50,16 +28,6 @@ test "a ring raises a pool, which slows both the water and the sand" {
   expect ringed.surface.depths[85] > 5.0 and open.surface.depths[85] < 2.0
   expect ringed.seepage.outflow(:toe) < open.seepage.outflow(:toe) / 2.0
   expect ringed.boils[0].grain_rate < open.boils[0].grain_rate / 2.0
-}
-
-// The last flood is meant to be hard, so this one plan doesn't hold it on every ground.
-test "the last flood can be held" {
-  set_time_limit(120s)
-  var valley = Valley(5, 3)
-  build_rings(edit valley)
-  for _ in 0..2 { valley.bags.lay(17) }
-  run_flood(edit valley)
-  expect valley.phase == :held
 }
 
 // Sand's proofs take the heads on trust, so this checks that it's given the real ones.
@@ -109,27 +77,6 @@ fn step_above_ground(edit valley: Valley) {
   valley.step()
 }
 
-test "all night after a fall, the page calls the farm flooded when it is, and not while it's dry" {
-  set_time_limit(240s)
-  (failure, falls_at) = (each(Failure.undermined, Failure.overtopped), each(10.0, 40.0, 80.0))
-  var valley = Valley(1, 1)
-  for _ in 0..each(0, 3, 6) { valley.bags.raise_ring(:stump) }
-  while valley.flood.seconds < falls_at { step_above_ground(edit valley) }
-  valley.enter(:collapsing(failure))
-  while not valley.phase.is_night() { step_above_ground(edit valley) }
-
-  for _ in 0..30 {
-    at_house = valley.surface.depths[172]
-    if Report(valley).news.starts_with("The farm is flooded.") {
-      expect at_house > 0.0
-    } else {
-      expect at_house < 1.0
-    }
-
-    for _ in 0..60 { step_above_ground(edit valley) }
-  }
-}
-
 // Digs down from the toe, under the bank's keel to `column`, and then up to `row`.
 fn with_tunnel_to(column: Int, row: Int) -> Valley { with_tunnel([(85, 6), (column, row)]) }
 
@@ -163,105 +110,10 @@ fn with_tunnel(bends: [(Int, Int)]) -> Valley {
   Valley { ..Valley(1, 1), ground }
 }
 
-test "a tunnel brings the bank down once two cells are left between it and the riverbed" {
-  (column, row, falls) = each((21, 2, true), (0, 2, true), (21, 3, false), (22, 0, true))
-  var valley = with_tunnel_to(column, row)
-  valley.step()
-  expect valley.phase == (if falls { :collapsing(:undermined) } else { :flooding })
-}
-
-test "a tunnel that comes within 0.40 m of the riverbed's end brings the bank down" {
-  set_time_limit(120s)
-  var valley = Valley(71, 1)
-  for _ in 0..2 { valley.bags.raise_ring(:toe) }
-  run_flood(edit valley)
-  expect valley.phase == :collapsing(:undermined) and 76.0 < valley.flood.seconds < 77.0
-}
-
-// Tries every line from a corner of a hollow cell to a point on the riverbed, which is 22 cells
-// long.
-fn meters_from_river(ground: Sand) -> F64 {
-  var least = F64.infinity()
-  for cell in 0..cell_count {
-    if not ground.is_open(cell) { continue }
-    for (right, down) in [(0, 0), (0, 1), (1, 0), (1, 1)] {
-      (x, y) = (cell / 30 + right, cell % 30 + down)
-      for bed in 0..=22 { least = min(least, F64(x - bed).hypot(F64(y)) / 5.0) }
-    }
-  }
-
-  least
-}
-
 // The flood ends in this step, before the ground can take a turn.
 fn end_flood(edit valley: Valley) {
   valley.flood.seconds = 82.0
   step_above_ground(edit valley)
-}
-
-test "round the riverbed's end, a tunnel either brings the bank down or is told as over 0.40 m" {
-  (along, down, meters) = each(
-    (2, 0, none),
-    (1, 1, none),
-    (0, 2, none),
-    (1, 2, some("0.45")),
-    (2, 1, some("0.45")),
-    (3, 0, some("0.60")),
-  )
-  var valley = with_tunnel_to(22 + along, down)
-  end_flood(edit valley)
-  expect Report(valley).news == match meters {
-    none => "A tunnel has reached the river. The bank is going!"
-    some(gap) =>
-      "The bank held. The nearest tunnel stopped {gap} m short of the river. {report.about_fill}"
-  }
-}
-
-fn expect_true_ending(take valley: Valley) {
-  meters = meters_from_river(valley.ground)
-  end_flood(edit valley)
-  expect valley.phase == (if meters <= 0.4 { :collapsing(:undermined) } else { :held })
-  if valley.phase is :held {
-    expect Report(valley).news
-      == "The bank held. The nearest tunnel stopped {meters.to_fixed(2)} m short of the river. {report.about_fill}"
-  }
-}
-
-test "a flood's ending is true to a tunnel that stops anywhere near the riverbed's end" {
-  set_time_limit(120s)
-  expect_true_ending(with_tunnel_to(each(19..28), each(0..6)))
-}
-
-type Run = Int where 1 <= it <= 28
-
-test "a flood's ending is true to a tunnel of any shape" (legs: [(Run, layout.Row); 3]) {
-  set_time_limit(120s)
-  var bends = List<(Int, Int)>(), column = 85
-  for (run, row) in legs {
-    column -= run
-    bends.push((column, row))
-  }
-
-  expect_true_ending(with_tunnel(bends))
-}
-
-// In this game the tunnel stops so near the river that even low water could pull at its tip.
-test "once the bank has held, its tunnel doesn't go on to the river in the night" {
-  set_time_limit(240s)
-  var valley = Valley(24, 1)
-  while valley.steps < 1068 { valley.step() }
-  for outlet in Outlet.all {
-    for _ in 0..3 { valley.bags.raise_ring(outlet) }
-  }
-
-  while valley.steps < 81 * 60 { valley.step() }
-  for outlet in Outlet.all { Order.clear(outlet).carry_out(edit valley.bags) }
-  run_flood(edit valley)
-  at_nightfall = copy valley.ground.missing
-
-  run_for(edit valley, 30)
-  expect valley.phase == :held and not valley.is_undermined()
-  expect valley.ground.missing == at_nightfall
 }
 
 // Takes a turn, and compares its heads with those of a seepage that has no solver left from before.
@@ -328,37 +180,4 @@ test "the field drains, unless the farm is lost" {
   valley.surface.pour(170, 1.0)
   run_for(edit valley, 2)
   expect (valley.surface.depths[layout.yard_start..].sum() == 0.0) == drains
-}
-
-test "the next flood finds the ground and the bags as they were, and the water and strain gone" {
-  set_time_limit(120s)
-  var valley = Valley(1, 2)
-  build_rings(edit valley)
-  valley.bags.lay(Outlet.stump.slot())
-  while not valley.is_spilling() { valley.step() }
-  _ = valley.boils[3].bear(9.0, 1.0, 2.0)
-  end_flood(edit valley)
-  expect valley.phase == :held
-  expect valley.crest_wear.spilled > 0.0 and valley.crest_wear.spill_seconds > 0.0
-  expect valley.surface.depths[85] > 1.0 and valley.strain(:stump) > 0.5
-  expect valley.ground.grains_in_water() > 0 and valley.ground.heaps[0] > 0
-
-  var morning = copy valley
-  morning.begin_next_flood()
-  expect morning.ground == valley.ground and morning.bags == valley.bags
-  expect morning.flood == Flood { number: 3 } and morning.river_level == 1.0
-  expect morning.surface.depths[layout.crest_start..].all(depth => depth == 0.0)
-  expect (morning.crest_wear.spilled, morning.crest_wear.spill_seconds) == (0.0, 0.0)
-  expect Report(morning).boils.all(card => card.condition is :quiet | :capped)
-}
-
-test "the heads keep up with a Fill, which a cap doesn't stop" {
-  var valley = with_tunnel_to(40, 6)
-  valley.ground.burst(:stump)
-  valley.bags.lay(Outlet.toe.slot())
-  end_flood(edit valley)
-  valley.steps = 0
-  run_checked_turn(edit valley)
-  expect valley.fill(:toe) and valley.bags.cap(:toe) == 1
-  run_checked_turn(edit valley)
 }
