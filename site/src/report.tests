@@ -1,5 +1,5 @@
-fn run_until(edit world: Valley, is_done: fn(Valley) -> Bool) {
-  while not is_done(world) { world.step() }
+import ./playing {
+  build_ring, build_rings, first_night, is_decided, is_night, lay_stack, run_until,
 }
 
 test "the report follows a boil from its first strain until it's capped" {
@@ -22,10 +22,7 @@ test "the report follows a boil from its first strain until it's capped" {
 
 test "a boil whose straining cap has been taken off isn't about to burst" {
   var world = Valley(1, 1)
-  for outlet in Outlet.all[1..] {
-    for _ in 0..6 { world.bags.lay(outlet.slot()) }
-  }
-
+  for outlet in Outlet.all[1..] { lay_stack(edit world, outlet.slot(), 6) }
   run_until(edit world, now => now.ground.has_burst(:toe))
   world.bags.lay(Outlet.toe.slot())
   run_until(edit world, now => now.boils[0].strain > 0.8)
@@ -62,7 +59,7 @@ test "the cards give their tunnels' lengths by night, and not before" {
   var world = Valley(36, 1)
   run_until(edit world, now => now.steps == 81 * 60)
   expect Report(world).boils.all(card => card.tunnel is none)
-  run_until(edit world, now => now.phase.is_night())
+  run_until(edit world, is_night)
   expect Report(world).boils.filter_map(card => card.tunnel)
     == ["22.00 m of tunnel", "No tunnel", "No tunnel", "0.80 m of tunnel"]
 }
@@ -74,8 +71,8 @@ test "after a win, the page gives the straight line from the nearest hollow to t
   set_time_limit(240s)
   (seed, courses, meters) = each((19, 0, "2.13"), (36, 0, "0.80"), (44, 2, "4.53"), (59, 2, "0.72"))
   var world = Valley(u16(seed), 1)
-  for _ in 0..courses { world.bags.raise_ring(:toe) }
-  run_until(edit world, now => now.phase is not :flooding)
+  build_ring(edit world, :toe, courses)
+  run_until(edit world, is_decided)
   expect news(world)
     == "The bank held. The nearest tunnel stopped {meters} m short of the river. {about_fill}"
 }
@@ -93,7 +90,7 @@ test "the advice follows a flood that's left alone, until a tunnel brings the ba
   run_until(edit world, now => now.ground.reach[..24 * 30].any(steps => steps is not none))
   expect close_call(world) == "The nearest tunnel stopped 1.02 m short of the river."
 
-  run_until(edit world, now => now.phase is not :flooding)
+  run_until(edit world, is_decided)
   expect news(world) == "A tunnel has reached the river. The bank is going!"
   expect Report(world).crest == :fallen
   expect close_call(world) == "The nearest tunnel stopped 0.40 m short of the river."
@@ -105,20 +102,17 @@ test "a bank that's overtopped gets a warning first, and no tunnel is blamed" {
   run_until(edit world, now => now.spill() > 1.0)
   expect news(world) == "The river is coming over the top. Raise the crest!"
 
-  run_until(edit world, now => now.phase is not :flooding)
+  run_until(edit world, is_decided)
   expect news(world) == "The river has cut through the crest. The bank is going!"
 
-  run_until(edit world, now => now.phase.is_night())
+  run_until(edit world, is_night)
   expect news(world) == "The farm is flooded. The river came over the top of the bank."
 }
 
 test "the advice doesn't flicker while a ringed boil is on the edge of running clear" {
   set_time_limit(120s)
   var world = Valley(9, 1), said = "", said_at = 0
-  for index, courses in [6, 5, 4, 2] {
-    for _ in 0..courses { world.bags.raise_ring(Outlet.all[index]) }
-  }
-
+  build_rings(edit world, [6, 5, 4, 2])
   while world.phase is :flooding {
     world.step()
     if news(world) == said { continue }
@@ -142,10 +136,7 @@ test "left alone, a card that gets more urgent doesn't calm down again within tw
   set_time_limit(240s)
   var world = Valley(each(2, 5, 9), 1), last = [0; 4], alarms = List<(Outlet, Int, Int)>()
   courses = each(0, 2, 4)
-  for outlet in Outlet.all {
-    for _ in 0..courses { world.bags.raise_ring(outlet) }
-  }
-
+  build_rings(edit world, [courses; 4])
   while world.phase is :flooding {
     world.step()
     now = Outlet.all.map(outlet => urgency(condition_of(world, outlet)))
@@ -164,8 +155,8 @@ test "left alone, a card that gets more urgent doesn't calm down again within tw
 test "the farm isn't called flooded while a ring keeps the river out of its yard" {
   set_time_limit(120s)
   var world = Valley(3, 1)
-  for _ in 0..6 { world.bags.raise_ring(:stump) }
-  run_until(edit world, now => now.phase.is_night())
+  build_ring(edit world, :stump, 6)
+  run_until(edit world, is_night)
   expect world.surface.depths[layout.yard_start..].sum() == 0.0
   expect news(world) == "The bank has fallen. This is the tunnel that brought it down."
 }
@@ -173,33 +164,27 @@ test "the farm isn't called flooded while a ring keeps the river out of its yard
 test "ringed boils run clear for a spell once their pools have risen, and stop as the river falls" {
   set_time_limit(120s)
   var world = Valley(1, 1)
-  for outlet in Outlet.all {
-    for _ in 0..4 { world.bags.raise_ring(outlet) }
-  }
-
+  build_rings(edit world, [4; 4])
   run_until(edit world, now => now.steps == 40 * 60)
   expect Report(world).boils.any(card => card.condition is :clear) and news(world) == loose_advice
 
   run_until(edit world, now => now.steps == 79 * 60)
   expect news(world) == "The river is going down."
 
-  run_until(edit world, now => now.phase.is_night())
+  run_until(edit world, is_night)
   expect news(world).starts_with("The bank held. The nearest tunnel stopped")
 }
 
 test "as the last flood falls, the crest needs no bags, and then the winter is over" {
   set_time_limit(120s)
   var world = Valley(5, 3)
-  for _ in 0..2 { world.bags.lay(17) }
-  for index, courses in [6, 5, 4, 2] {
-    for _ in 0..courses { world.bags.raise_ring(Outlet.all[index]) }
-  }
-
+  lay_stack(edit world, 17, 2)
+  build_rings(edit world, [6, 5, 4, 2])
   run_until(edit world, now => now.steps == 78 * 60)
   for _ in 0..2 { world.bags.take_back(17) }
   expect Report(world).crest == :high_enough
 
-  run_until(edit world, now => now.phase.is_night())
+  run_until(edit world, is_night)
   expect news(world).starts_with("You held the winter's last flood.")
   expect not news(world).contains("Fill") and not Report(world).offers_fill
   expect (Report(world).crest, Report(world).forecast) == (:high_enough, "Crests at 4.00 m")
@@ -208,26 +193,10 @@ test "as the last flood falls, the crest needs no bags, and then the winter is o
 const clear_advice = "Clear water does little harm. Keep watching for sand."
 const loose_advice = "Sand is coming loose underground. A tunnel is growing."
 
-// The first ground. The courses run from the toe outward.
-fn ringed(courses: [Int]) -> Valley {
-  var world = Valley(1, 1)
-  for at, count in courses {
-    for _ in 0..count { world.bags.raise_ring(Outlet.all[at]) }
-  }
-
-  world
-}
-
-fn first_night(courses: [Int]) -> Valley {
-  var world = ringed(courses)
-  run_until(edit world, now => now.phase.is_night())
-  world
-}
-
 test "the advice warns of a tunnel that grows to the river while every boil runs clear" {
   set_time_limit(240s)
   (post_courses, starts_at, falls_at) = each((3, 4.35, 9.3), (1, 2.5, 3.5))
-  var world = first_night([6, post_courses])
+  var world = first_night(1, [6, post_courses]).world
   world.bags.lay(17)
   world.begin_next_flood()
 
@@ -254,7 +223,8 @@ test "the advice warns of a tunnel that grows to the river while every boil runs
 test "loose sand takes the place of clear water in the advice, but not of a muddy boil" {
   set_time_limit(120s)
   muddy_advice = "That sand comes from a growing tunnel. Ring the boil to slow it."
-  var world = ringed([6, 5, 4, 2])
+  var world = Valley(1, 1)
+  build_rings(edit world, [6, 5, 4, 2])
   for (second, words) in [
     (30, muddy_advice),
     (52, clear_advice),
@@ -267,17 +237,14 @@ test "loose sand takes the place of clear water in the advice, but not of a mudd
     expect news(world) == words
   }
 
-  run_until(edit world, now => now.phase.is_night())
+  run_until(edit world, is_night)
   expect world.phase == :held and Report(world).missing == 244
 }
 
 test "all winter, loose sand is told of for 2.5 seconds, unless there's a more urgent warning" {
   set_time_limit(240s)
   var world = Valley(each(1, 5, 9), 1), times_told = 0
-  for at, count in [6, 5, 4, 1] {
-    for _ in 0..count { world.bags.raise_ring(Outlet.all[at]) }
-  }
-
+  build_rings(edit world, [6, 5, 4, 1])
   loop {
     var missing = world.ground.missing.sum(), steps_left = 0
     while world.phase is :flooding {
@@ -307,7 +274,7 @@ const over_the_top = "The river is coming over the top. Raise the crest!"
 
 // The second flood, after a night in which the toe was filled twice.
 fn second_dawn() -> Valley {
-  var world = first_night([6, 5, 4, 2])
+  var world = first_night(1, [6, 5, 4, 2]).world
   for _ in 0..2 { expect world.fill(:toe) }
   world.begin_next_flood()
   world
@@ -321,7 +288,7 @@ test "the alarm stops as soon as the crest is raised, and a crest that's left to
   run_until(edit world, now => now.steps == 24 * 60)
 
   var left_low = copy world
-  run_until(edit left_low, now => now.phase is not :flooding)
+  run_until(edit left_low, is_decided)
   expect left_low.phase == :collapsing(:overtopped) and left_low.flood.seconds.to_fixed(1) == "60.1"
 
   world.bags.lay(17)

@@ -1,16 +1,6 @@
+import ./playing { build_ring, build_rings, first_night, is_decided, is_night, run_until }
 import ./report { Report }
 import ./tracing
-
-fn run_to_night(edit season: Season) {
-  while not season.world.phase.is_night() { season.step() }
-}
-
-// The courses run from the toe outward.
-fn build_rings(edit season: Season, courses: [Int]) {
-  for at, count in courses {
-    for _ in 0..count { season.obey(:ring(Outlet.all[at])) }
-  }
-}
 
 // Lets time pass as the page does, with no button pressed. Any new winter is on ground 9.
 fn leave_alone(edit season: Season, seconds: F64) {
@@ -24,7 +14,7 @@ test "holding a flood brings the next, and holding the last begins again" {
   var season = Season { ..Season(5), world: Valley(5, number) }
   for _ in 0..2 { season.obey(:raise_crest) }
   build_rings(edit season, [6, 5, 4, 2])
-  run_to_night(edit season)
+  run_until(edit season, is_night)
   expect ways_on(season.world).first() == way and not season.go_on(:try_again, 9)
 
   missing = season.world.ground.missing.sum()
@@ -36,7 +26,7 @@ test "holding a flood brings the next, and holding the last begins again" {
 test "a lost flood takes no more orders, and a new winter comes at dawn" {
   set_time_limit(240s)
   var season = Season { ..Season(1), world: Valley(1, 2) }
-  run_to_night(edit season)
+  run_until(edit season, is_night)
   season.obey(:raise_crest)
   leave_alone(edit season, 29.9)
   expect season.world.bags.pile == 36 and ways_on(season.world) == [:try_again, :new_winter]
@@ -55,7 +45,7 @@ test "the valley takes sixty steps a second, whatever the frame rate" {
 test "left alone, ground 19 takes its damage into the second flood, and then a new winter comes" {
   set_time_limit(240s)
   var season = Season(19)
-  run_to_night(edit season)
+  run_until(edit season, is_night)
   leave_alone(edit season, 29.9)
   expect season.world.phase == :held
   leave_alone(edit season, 0.2)
@@ -63,7 +53,7 @@ test "left alone, ground 19 takes its damage into the second flood, and then a n
   nearest = season.world.ground.nearest_to_river() else panic("there's a hollow")
   expect (F64(layout.squared_gap_to_river(nearest)).sqrt() / 5.0).to_fixed(2) == "2.13"
 
-  run_to_night(edit season)
+  run_until(edit season, is_night)
   leave_alone(edit season, 29.9)
   expect season.world.phase is :lost(_)
   leave_alone(edit season, 0.2)
@@ -74,14 +64,14 @@ test "left alone, ground 19 takes its damage into the second flood, and then a n
 test "tried again, the first flood undermines the bank in the same step, by the same tunnel" {
   set_time_limit(240s)
   var season = Season(1)
-  while season.world.phase is :flooding { season.step() }
+  run_until(edit season, is_decided)
   first = copy season.world
   expect first.phase == :collapsing(:undermined) and 56.0 < first.flood.seconds < 57.0
   expect Way.all.all(way => not season.go_on(way, 9))
 
-  run_to_night(edit season)
+  run_until(edit season, is_night)
   expect season.go_on(:try_again, 9)
-  while season.world.phase is :flooding { season.step() }
+  run_until(edit season, is_decided)
   expect (season.world.phase, season.world.steps) == (first.phase, first.steps)
   expect season.world.ground == first.ground
 }
@@ -91,23 +81,16 @@ test "once a bag has moved, nights wait for a button until a new winter" {
   var season = Season(1)
   for order in [Order.lay(40), :take_back(40)] { season.obey(order) }
   for way in [Way.try_again, :new_winter] {
-    run_to_night(edit season)
+    run_until(edit season, is_night)
     leave_alone(edit season, 31.0)
     expect season.go_on(way, 1)
   }
 
   // These orders move no bag.
   for order in [Order.lay(3), :take_back(40), :clear_crest] { season.obey(order) }
-  run_to_night(edit season)
+  run_until(edit season, is_night)
   leave_alone(edit season, 31.0)
   expect season.world.phase == :flooding
-}
-
-fn at_nightfall(seed: u16, courses: [Int]) -> Season {
-  var season = Season(seed)
-  build_rings(edit season, courses)
-  run_to_night(edit season)
-  season
 }
 
 fn fill_times(edit season: Season, outlet: Outlet, presses: Int) {
@@ -138,7 +121,7 @@ fn expect_orders_do_nothing(season: Season) {
 
 test "ground 36's tunnels are filled, its second flood is lost, and Try again undoes the filling" {
   set_time_limit(480s)
-  var season = at_nightfall(36, [])
+  var season = first_night(36, [])
   held = copy season.world
   expect_night(season, 427, "0.80 m short")
   expect tunnels(season) == ["22.00 m of tunnel", "No tunnel", "No tunnel", "0.80 m of tunnel"]
@@ -162,9 +145,9 @@ test "ground 36's tunnels are filled, its second flood is lost, and Try again un
   expect Outlet.all.map(outlet => season.world.ground.has_burst(outlet))
     == [true, false, false, true]
 
-  while season.world.phase is :flooding { season.step() }
+  run_until(edit season, is_decided)
   expect_orders_do_nothing(season)
-  run_to_night(edit season)
+  run_until(edit season, is_night)
   leave_alone(edit season, 300.0)
   expect season.world.phase is :lost(_)
   expect_orders_do_nothing(season)
@@ -180,7 +163,7 @@ test "ground 36's tunnels are filled, its second flood is lost, and Try again un
 
 test "Fill takes the grains adrift, then its own heap, and then the nearest to the bank" {
   set_time_limit(240s)
-  var season = at_nightfall(1, [4, 4])
+  var season = first_night(1, [4, 4])
   expect season.world.ground.heaps == [76, 62, 502, 44] and Report(season.world).in_water == 6
 
   fill_times(edit season, :toe, 2)
@@ -190,7 +173,7 @@ test "Fill takes the grains adrift, then its own heap, and then the nearest to t
 
 test "Fill waits for a bag on the pile, and rings stand dry for the next flood" {
   set_time_limit(240s)
-  var season = at_nightfall(1, [6, 5, 4, 2])
+  var season = first_night(1, [6, 5, 4, 2])
   fill_times(edit season, :toe, 2)
   expect season.world.bags.pile == 0 and Report(season.world).missing == 157
   for outlet in Outlet.all { season.fill(outlet) }
@@ -218,7 +201,7 @@ test "Try again goes back to the very step in which the bank held, however long 
   season.advance(90.0)
   season.obey(:ring(:toe))
   expect season.go_on(:next_flood, 9)
-  run_to_night(edit season)
+  run_until(edit season, is_night)
   expect season.go_on(:try_again, 9)
   expect (season.world.phase, season.world.phase_seconds) == (:held, 0.0)
   expect season.world.bags.pile == 36
@@ -226,7 +209,7 @@ test "Try again goes back to the very step in which the bank held, however long 
 
 // Each night the stump's ring is taken up, to pay for up to five Fills, which dawn makes good.
 fn play_winter(uses_fill: Bool, courses: [Int]) -> Season {
-  var season = at_nightfall(1, courses)
+  var season = first_night(1, courses)
   while season.world.is_between_floods() {
     season.obey(:clear(:stump))
     for outlet in Outlet.all {
@@ -237,8 +220,8 @@ fn play_winter(uses_fill: Bool, courses: [Int]) -> Season {
 
     expect season.go_on(:next_flood, 9)
     season.obey(:raise_crest)
-    build_rings(edit season, [0, 0, 0, courses[3]])
-    run_to_night(edit season)
+    build_ring(edit season, :stump, courses[3])
+    run_until(edit season, is_night)
   }
 
   season
@@ -274,7 +257,7 @@ test "after the last flood is lost, Try again goes back to the second night" {
 
 // Plays ground 1 as far as the last flood's start. Each later flood gets one order for the crest.
 fn at_last_dawn(second_crest: Order, last_crest: Order) -> Season {
-  var season = at_nightfall(1, [5, 5, 4, 3])
+  var season = first_night(1, [5, 5, 4, 3])
   expect_night(season, 245, "The bank held. The nearest tunnel stopped 8.42 m short")
   season.obey(:clear(:stump))
   for outlet in [Outlet.toe, :toe, :post, :molehill, :stump] { fill_times(edit season, outlet, 1) }
@@ -282,8 +265,8 @@ fn at_last_dawn(second_crest: Order, last_crest: Order) -> Season {
 
   expect season.go_on(:next_flood, 9)
   season.obey(second_crest)
-  build_rings(edit season, [0, 0, 0, 3])
-  run_to_night(edit season)
+  build_ring(edit season, :stump, 3)
+  run_until(edit season, is_night)
   expect_night(season, 467, "The bank held. The nearest tunnel stopped 4.16 m short")
   season.obey(:clear(:stump))
   fill_times(edit season, :toe, 5)
@@ -291,14 +274,14 @@ fn at_last_dawn(second_crest: Order, last_crest: Order) -> Season {
 
   expect season.go_on(:next_flood, 9)
   season.obey(last_crest)
-  build_rings(edit season, [0, 0, 0, 3])
+  build_ring(edit season, :stump, 3)
   season
 }
 
 test "a winter with both crest bags on the middle ends with the last flood held" {
   set_time_limit(480s)
   var season = at_last_dawn(:raise_crest, :raise_crest)
-  run_to_night(edit season)
+  run_until(edit season, is_night)
   expect Report(season.world).news
     == "You held the winter's last flood. The nearest tunnel stopped 2.61 m short of the river."
   expect Report(season.world).missing == 729 and bag_counts(season) == (0, 36, 0)
@@ -311,12 +294,12 @@ test "the same winter with one bag on each end of the crest ends with the crest 
   var season = at_last_dawn(:lay(16), :lay(18))
   expect (Report(season.world).crest.label, Report(season.world).bank_top) == ("Too low", "3.95 m")
 
-  while season.world.phase is :flooding { season.step() }
+  run_until(edit season, is_decided)
   expect season.world.phase == :collapsing(:overtopped)
     and 68.6 <= season.world.flood.seconds < 68.7
   expect Report(season.world).missing == 684
 
-  run_to_night(edit season)
+  run_until(edit season, is_night)
   expect Report(season.world).news
     == "The farm is flooded. The river came over the top of the bank."
 }
@@ -327,7 +310,7 @@ fn crest_and_forecast(season: Season) -> (Str, Text) {
 
 test "between floods, the crest's card and the forecast are about the coming one" {
   set_time_limit(240s)
-  var season = at_nightfall(36, [])
+  var season = first_night(36, [])
   expect crest_and_forecast(season) == ("Too low", "Next crests at 3.72 m")
   season.obey(:raise_crest)
   expect crest_and_forecast(season) == ("High enough", "Next crests at 3.72 m")
@@ -335,7 +318,7 @@ test "between floods, the crest's card and the forecast are about the coming one
   expect crest_and_forecast(season) == ("High enough", "Crests at 3.72 m")
 
   // No flood follows one that's lost.
-  run_to_night(edit season)
+  run_until(edit season, is_night)
   expect crest_and_forecast(season) == ("Fallen", "Crests at 3.72 m")
 }
 
@@ -344,7 +327,7 @@ test "the bag that held the second flood is too low for the third" {
   var season = Season { ..Season(5), world: Valley(5, 2) }
   season.obey(:raise_crest)
   build_rings(edit season, [6, 5, 4, 2])
-  run_to_night(edit season)
+  run_until(edit season, is_night)
   expect crest_and_forecast(season) == ("Too low", "Next crests at 4.00 m")
   season.obey(:raise_crest)
   expect crest_and_forecast(season) == ("High enough", "Next crests at 4.00 m")
@@ -364,7 +347,7 @@ fn bag_counts(season: Season) -> (Int, Int, Int) {
 
 test "a click on ground 19's nearest tip wins more room than Fill does, and the night waits" {
   set_time_limit(240s)
-  var season = at_nightfall(19, []), pressed = copy season
+  var season = first_night(19, []), pressed = copy season
   expect_night(season, 648, "2.13 m short")
   expect tunnels(season)[0] == "30.00 m of tunnel"
 
@@ -380,7 +363,7 @@ test "a click on ground 19's nearest tip wins more room than Fill does, and the 
 
 test "a click on a side branch takes its own heap first, and leaves the nearest tip alone" {
   set_time_limit(240s)
-  var season = at_nightfall(1, [6]), pressed = copy season
+  var season = first_night(1, [6]), pressed = copy season
   expect season.world.ground.heaps == [50, 468, 0, 37]
 
   click_cell(edit season, 58, 18)
@@ -393,7 +376,7 @@ test "a click on a side branch takes its own heap first, and leaves the nearest 
 
 test "a click under the toe fills the post's tunnel, if that's whose cell it's on" {
   set_time_limit(240s)
-  var season = at_nightfall(1, [5, 3])
+  var season = first_night(1, [5, 3])
   expect tunnels(season)[..2] == ["22.60 m of tunnel", "5.20 m of tunnel"]
 
   click_cell(edit season, 85, 3)
@@ -403,7 +386,7 @@ test "a click under the toe fills the post's tunnel, if that's whose cell it's o
 
 test "a click 0.70 m from a tunnel lays a bag, and one 0.50 m from it fills it" {
   set_time_limit(240s)
-  var season = at_nightfall(36, [])
+  var season = first_night(36, [])
   click_cell(edit season, 141, 1, below: 700)
   expect Report(season.world).missing == 427 and bag_counts(season) == (35, 1, 0)
   expect season.world.bags.stacks[47] == 1
@@ -415,7 +398,7 @@ test "a click 0.70 m from a tunnel lays a bag, and one 0.50 m from it fills it" 
 
 test "a click on a tunnel does nothing until there's a bag on the pile" {
   set_time_limit(240s)
-  var season = at_nightfall(1, [6, 5, 4, 2])
+  var season = first_night(1, [6, 5, 4, 2])
   fill_times(edit season, :toe, 2)
   click_cell(edit season, 134, 1)
   expect Report(season.world).missing == 157 and bag_counts(season) == (0, 34, 2)
@@ -430,13 +413,13 @@ test "a click on a tunnel does nothing until there's a bag on the pile" {
 
 test "a click over a tunnel lays a bag by day, and does nothing after a loss" {
   set_time_limit(240s)
-  var season = at_nightfall(36, [])
+  var season = first_night(36, [])
   (cell, at) = (layout.cell_at(141, 1), pointing.middle_of(layout.cell_at(141, 1)))
   expect season.world.spot_at(at) == cell and season.go_on(:next_flood, 9)
   click_cell(edit season, 141, 1)
   expect Report(season.world).missing == 427 and bag_counts(season) == (35, 1, 0)
 
-  run_to_night(edit season)
+  run_until(edit season, is_night)
   lost = copy season.world
   expect lost.phase is :lost(_) and lost.ground.is_open(cell) and lost.spot_at(at) is none
   click_cell(edit season, 141, 1)

@@ -1,26 +1,12 @@
 import ./orders { Order }
-
-fn run_for(edit valley: Valley, seconds: Int) {
-  for _ in 0..seconds * 60 { valley.step() }
-}
-
-fn run_flood(edit valley: Valley) {
-  while valley.phase is :flooding { valley.step() }
-}
-
-// The nearer an outlet is to the bank, the higher its ring.
-fn build_rings(edit valley: Valley) {
-  for index, courses in [6, 5, 4, 2] {
-    for _ in 0..courses { valley.bags.raise_ring(Outlet.all[index]) }
-  }
-}
+import ./playing { build_ring, run_for }
 
 test "a ring raises a pool, which slows both the water and the sand" {
   set_time_limit(120s)
   var open = Valley(1, 1)
   run_for(edit open, 15)
   var ringed = copy open
-  for _ in 0..4 { ringed.bags.raise_ring(:toe) }
+  build_ring(edit ringed, :toe, 4)
   run_for(edit open, 20)
   run_for(edit ringed, 20)
 
@@ -65,10 +51,6 @@ fn toe_with_a_grain() -> Valley {
 
 fn run_turn(edit valley: Valley) {
   for _ in 0..steps_per_turn { valley.step() }
-}
-
-fn lay_stack(edit valley: Valley, slot: layout.Slot, height: Int) {
-  for _ in 0..height { valley.bags.lay(slot) }
 }
 
 // The ground takes no turn in these steps, so they're quick, and nothing bursts or wears away.
@@ -152,7 +134,7 @@ test "the heads keep up with each burst, cap, pool and new stretch of tunnel" {
 
 test "a pool gains two and a half times what its boil brings up" {
   var valley = toe_with_a_grain()
-  for _ in 0..6 { valley.bags.raise_ring(:toe) }
+  build_ring(edit valley, :toe, 6)
   var risen = 0.0
   for _ in 0..120 {
     valley.step()
@@ -166,7 +148,7 @@ test "a pool gains two and a half times what its boil brings up" {
 test "a pool that's higher than the river drains back into the ground" {
   var valley = Valley(1, 1)
   valley.ground.burst(:toe)
-  for _ in 0..6 { valley.bags.raise_ring(:toe) }
+  build_ring(edit valley, :toe, 6)
   for column in 81..90 { valley.surface.pour(column, 8.0) }
   run_for(edit valley, 2)
   expect valley.surface.depths[81..90].all(depth => depth < 7.9)

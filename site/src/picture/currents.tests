@@ -1,8 +1,9 @@
+import ../playing { run_for }
 import ../valley { Valley }
 
 test "streaks sink from the riverbed, and run under the bank toward the farm" {
   var world = Valley(1, 1), survey = Survey(), currents = Currents()
-  for _ in 0..900 { world.step() }
+  run_for(edit world, 15)
   survey.update(world)
   currents.drift(survey, 0.01)
 

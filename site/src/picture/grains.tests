@@ -1,5 +1,6 @@
 import ../digging
 import ../filling
+import ../playing { run_for }
 import ../valley { Valley }
 
 test "the picture has a place for every missing grain, on the move or in a heap" {
@@ -17,7 +18,7 @@ test "the picture has a place for every missing grain, on the move or in a heap"
 
 test "a picture that starts from old damage has its grains in place, and throws none up again" {
   var world = Valley(1, 1)
-  for _ in 0..1200 { world.step() }
+  run_for(edit world, 20)
   var shown = Grains(world.ground)
   shown.follow(world.ground, 0)
   expect shown.spouts.is_empty()

@@ -1,3 +1,5 @@
+import ../playing { build_ring, lay_stack }
+
 // The grains that are drawn from one column up to another, going by their area.
 pub fn grains_in(heaps: Heaps, from: Int, to: Int) -> F32 {
   ((heaps.tops[from..to].sum() - heaps.beds[from..to].sum()) / 0.13).round()
@@ -6,10 +8,7 @@ pub fn grains_in(heaps: Heaps, from: Int, to: Int) -> F32 {
 // The stacks run from two places before the fence post to two after it.
 fn at_the_post(stacks: [Int; 5], grains: Int) -> Heaps {
   var world = Valley(1, 1)
-  for at, height in stacks {
-    for _ in 0..height { world.bags.lay(32 + at) }
-  }
-
+  for at, height in stacks { lay_stack(edit world, 32 + at, height) }
   Heaps(world, [0, grains, 0, 0])
 }
 
@@ -44,7 +43,7 @@ test "a lopsided ring spills over its lower wall alone" {
 
 test "a heap doesn't poke through its neighbor's ring" {
   var world = Valley(1, 1)
-  for _ in 0..4 { world.bags.raise_ring(:post) }
+  build_ring(edit world, :post, 4)
   heaps = Heaps(world, [0, 0, 1200, 0])
   expect grains_in(heaps, 0, 111) == 0 and grains_in(heaps, 111, 112) > 0
 }

@@ -1,9 +1,10 @@
 import ../erosion
+import ../playing { run_for }
 import ../valley { Valley }
 
 test "every hollow cell is lit, and nothing is lit far from one" {
   var world = Valley(1, 1)
-  for _ in 0..1500 { world.step() }
+  run_for(edit world, 25)
   lit = stretches(world.ground).filter(stretch => stretch.reach >= 7)
   hollows = List.filled_by(cell_count, cell => cell).filter(cell => world.ground.is_open(cell))
 

@@ -1,19 +1,21 @@
+import ../playing { build_rings, is_decided, lay_stack, run_for, run_until }
+
 test "the second flood tops the bank, unless there's a bag on the crest" {
   set_time_limit(120s)
   has_bag = each(false, true)
   var valley = Valley(1, 2)
-  build_rings(edit valley)
+  build_rings(edit valley, [6, 5, 4, 2])
   if has_bag { valley.bags.lay(17) }
-  run_flood(edit valley)
+  run_until(edit valley, is_decided)
   expect valley.phase == (if has_bag { :held } else { :collapsing(:overtopped) })
 }
 
 test "the last flood tops a crest that has only one bag on it" {
   set_time_limit(120s)
   var valley = Valley(5, 3)
-  build_rings(edit valley)
+  build_rings(edit valley, [6, 5, 4, 2])
   valley.bags.lay(17)
-  run_flood(edit valley)
+  run_until(edit valley, is_decided)
   expect valley.phase == :collapsing(:overtopped)
 }
 
@@ -21,10 +23,7 @@ test "a crest that's left alone is cut just when the flood is higher than its ta
   set_time_limit(240s)
   (number, stacks) = (each(1, 2, 3), [each(0..3), each(0..3), each(0..3)])
   var valley = Valley(1, number)
-  for at, height in stacks {
-    for _ in 0..height { valley.bags.lay(16 + at) }
-  }
-
+  for at, height in stacks { lay_stack(edit valley, 16 + at, height) }
   while valley.phase is :flooding { step_above_ground(edit valley) }
   is_too_low = stacks.all(height => 18.0 + F64(height) * 1.75 < valley.flood.crest())
   expect valley.phase == (if is_too_low { :collapsing(:overtopped) } else { :held })

@@ -1,13 +1,12 @@
+import ../playing { build_rings, run_until }
 import ../report { Report }
-
-import browser
 
 test "the next flood finds the ground and the bags as they were, and the water and strain gone" {
   set_time_limit(120s)
   var valley = Valley(1, 2)
-  build_rings(edit valley)
+  build_rings(edit valley, [6, 5, 4, 2])
   valley.bags.lay(Outlet.stump.slot())
-  while not valley.is_spilling() { valley.step() }
+  run_until(edit valley, now => now.is_spilling())
   _ = valley.boils[3].bear(9.0, 1.0, 2.0)
   end_flood(edit valley)
   expect valley.phase == :held

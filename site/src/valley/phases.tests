@@ -1,12 +1,11 @@
 import ../orders { Order }
+import ../playing { build_ring, build_rings, is_decided, lay_stack, run_for, run_until }
 import ../report { Report }
-
-import browser
 
 test "left alone, the bank is undermined and the farm is flooded" {
   set_time_limit(120s)
   var valley = Valley(each(1, 2), 1)
-  run_flood(edit valley)
+  run_until(edit valley, is_decided)
   expect valley.phase == :collapsing(:undermined)
   expect valley.surface.depths[170] == 0.0
 
@@ -18,8 +17,8 @@ test "left alone, the bank is undermined and the farm is flooded" {
 test "rings save the same bank" {
   set_time_limit(120s)
   var valley = Valley(each(1, 2), 1)
-  build_rings(edit valley)
-  run_flood(edit valley)
+  build_rings(edit valley, [6, 5, 4, 2])
+  run_until(edit valley, is_decided)
   expect valley.phase == :held and valley.ground.lifted > 0
 }
 
@@ -27,9 +26,9 @@ test "rings save the same bank" {
 test "the last flood can be held" {
   set_time_limit(120s)
   var valley = Valley(5, 3)
-  build_rings(edit valley)
-  for _ in 0..2 { valley.bags.lay(17) }
-  run_flood(edit valley)
+  build_rings(edit valley, [6, 5, 4, 2])
+  lay_stack(edit valley, 17, 2)
+  run_until(edit valley, is_decided)
   expect valley.phase == :held
 }
 
@@ -37,7 +36,7 @@ test "all night after a fall, the page calls the farm flooded when it is, and no
   set_time_limit(240s)
   (failure, falls_at) = (each(Failure.undermined, Failure.overtopped), each(10.0, 40.0, 80.0))
   var valley = Valley(1, 1)
-  for _ in 0..each(0, 3, 6) { valley.bags.raise_ring(:stump) }
+  build_ring(edit valley, :stump, each(0, 3, 6))
   while valley.flood.seconds < falls_at { step_above_ground(edit valley) }
   valley.enter(:collapsing(failure))
   while not valley.phase.is_night() { step_above_ground(edit valley) }
@@ -64,8 +63,8 @@ test "a tunnel brings the bank down once two cells are left between it and the r
 test "a tunnel that comes within 0.40 m of the riverbed's end brings the bank down" {
   set_time_limit(120s)
   var valley = Valley(71, 1)
-  for _ in 0..2 { valley.bags.raise_ring(:toe) }
-  run_flood(edit valley)
+  build_ring(edit valley, :toe, 2)
+  run_until(edit valley, is_decided)
   expect valley.phase == :collapsing(:undermined) and 76.0 < valley.flood.seconds < 77.0
 }
 
@@ -134,14 +133,11 @@ test "a flood's ending is true to a tunnel of any shape" (legs: [(Run, layout.Ro
 test "once the bank has held, its tunnel doesn't go on to the river in the night" {
   set_time_limit(240s)
   var valley = Valley(24, 1)
-  while valley.steps < 1068 { valley.step() }
-  for outlet in Outlet.all {
-    for _ in 0..3 { valley.bags.raise_ring(outlet) }
-  }
-
-  while valley.steps < 81 * 60 { valley.step() }
+  run_until(edit valley, now => now.steps == 1068)
+  build_rings(edit valley, [3; 4])
+  run_until(edit valley, now => now.steps == 81 * 60)
   for outlet in Outlet.all { Order.clear(outlet).carry_out(edit valley.bags) }
-  run_flood(edit valley)
+  run_until(edit valley, is_decided)
   at_nightfall = copy valley.ground.missing
 
   run_for(edit valley, 30)

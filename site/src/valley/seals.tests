@@ -1,9 +1,11 @@
+import ../playing { build_ring, build_rings, is_decided, lay_stack, run_for, run_until }
+
 test "a cap stops its boil, and the pressure breaks out somewhere new" {
   set_time_limit(120s)
   var open = Valley(1, 1)
   run_for(edit open, 20)
   var capped = copy open
-  for _ in 0..6 { capped.bags.lay(Outlet.toe.slot()) }
+  lay_stack(edit capped, Outlet.toe.slot(), 6)
   before = capped.ground.heaps[0]
   run_for(edit open, 5)
   run_for(edit capped, 5)
@@ -15,10 +17,7 @@ test "a cap stops its boil, and the pressure breaks out somewhere new" {
 test "caps on every outlet can't hold the river" {
   set_time_limit(120s)
   var valley = Valley(1, 1)
-  for outlet in Outlet.all {
-    for _ in 0..6 { valley.bags.lay(outlet.slot()) }
-  }
-
+  for outlet in Outlet.all { lay_stack(edit valley, outlet.slot(), 6) }
   run_for(edit valley, 25)
   expect valley.bags.torn >= 6 and valley.is_running(:toe)
 }
@@ -50,7 +49,7 @@ test "a taller cap holds a higher river, and one that's blown off loses all of i
   var valley = Valley(1, 1)
   valley.river_level = 9.0
   for outlet in Outlet.all {
-    for _ in 0..(if outlet is :toe { bags_on_top } else { 6 }) { valley.bags.lay(outlet.slot()) }
+    lay_stack(edit valley, outlet.slot(), if outlet is :toe { bags_on_top } else { 6 })
   }
 
   for _ in 0..61 { valley.take_turn() }
@@ -70,10 +69,7 @@ test "a cap on a boil that has already burst can be blown off too" {
 test "a cap that's holding under a pool isn't blown off for being made taller" {
   set_time_limit(120s)
   var valley = Valley(1, 1)
-  for index, courses in [4, 4, 3, 2] {
-    for _ in 0..courses { valley.bags.raise_ring(Outlet.all[index]) }
-  }
-
+  build_rings(edit valley, [4, 4, 3, 2])
   run_for(edit valley, 35)
   for _ in 0..4 {
     valley.bags.lay(Outlet.toe.slot())
@@ -95,7 +91,7 @@ test "a cap of any height holds in a tight ring where one bag does" {
   set_time_limit(240s)
   var valley = toe_between_walls(each(3, 4))
   lay_stack(edit valley, Outlet.toe.slot(), each(1..=6))
-  run_flood(edit valley)
+  run_until(edit valley, is_decided)
   expect valley.bags.torn == 0 and valley.phase == :held
 }
 
@@ -112,7 +108,7 @@ test "each bag on a cap lets it bear more, whatever the pool that it stands in" 
   set_time_limit(120s)
   (outlet, courses, share_full) = (each(Outlet.toe, Outlet.stump), each(0..7), each(0.4, 1.0))
   var valley = Valley(1, 1)
-  for _ in 0..courses { valley.bags.raise_ring(outlet) }
+  build_ring(edit valley, outlet, courses)
   for column in outlet.column - 4..=outlet.column + 4 {
     valley.surface.pour(column, F64(courses) * 1.75 * share_full)
   }
