@@ -39,7 +39,8 @@ fn burst_sand() -> Sand {
   ground
 }
 
-// Empties `wall` into the open cell `tip`, and sends each grain up the toe.
+// Empties `wall` into the open cell `tip`, and sends each grain up the toe. Unlike digging.tests,
+// it moves them with `carry`, which is what these tests check.
 fn dig(edit ground: Sand, wall: Cell, tip: Cell) {
   heads = funnel()
   for _ in 0..3 {

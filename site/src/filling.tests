@@ -195,6 +195,32 @@ fn wear(edit ground: Sand, edit rng: random.Rng, tries: Int) {
   }
 }
 
+// Wears random tunnels before each night, and then has `fill_both` make each of that night's moves
+// on the ground and on the model. It returns whether the real one said that it had filled anything.
+fn compare_with_model<Move>(
+  seed: u16,
+  bursts: [Outlet; 2],
+  nights: [List<Move>],
+  fill_both: fn(edit Sand, edit Model, Move) -> Bool,
+) {
+  var ground = with_bursts(bursts), rng = random.new(seed)
+
+  // A trench under the clay makes it likely that tunnels meet, and that a throat is dug out.
+  dig(edit ground, (bursts[0].column, 0), (70 + rng.below(80), 0))
+  for moves in nights {
+    wear(edit ground, edit rng, rng.below(300))
+    for move in moves {
+      before = model_of(ground)
+      var model = copy before
+      has_worked = fill_both(edit ground, edit model, move)
+      expect model_of(ground) == model and has_worked == (model != before)
+      for cell in tracing.hollows(ground) {
+        expect model.throat_of(cell) == before.throat_of(cell) and model.throat_of(cell) is not none
+      }
+    }
+  }
+}
+
 type Presses = List<Outlet> where it.size <= 6
 
 test "Fill agrees with the model, and leaves every hollow a way to its own outlet" (
@@ -203,24 +229,12 @@ test "Fill agrees with the model, and leaves every hollow a way to its own outle
   nights: [Presses; 2],
 ) {
   set_time_limit(120s)
-  var ground = with_bursts(bursts), rng = random.new(seed)
-
-  // A trench under the clay makes it likely that tunnels meet, and that a throat is dug out.
-  dig(edit ground, (bursts[0].column, 0), (70 + rng.below(80), 0))
-  for presses in nights {
-    wear(edit ground, edit rng, rng.below(300))
-    for outlet in presses {
-      before = model_of(ground)
-      var model = copy before
-      model.fill(outlet)
-      expect can_fill(ground, outlet) == (model != before)
-      fill(edit ground, outlet)
-      expect model_of(ground) == model
-      for cell in tracing.hollows(ground) {
-        expect model.throat_of(cell) == before.throat_of(cell) and model.throat_of(cell) is not none
-      }
-    }
-  }
+  compare_with_model(seed, bursts, nights, (edit ground, edit model, outlet) => {
+    model.fill(outlet)
+    is_offered = can_fill(ground, outlet)
+    fill(edit ground, outlet)
+    is_offered
+  })
 }
 
 type Picks = List<u16> where it.size <= 5
@@ -231,23 +245,13 @@ test "a click agrees with the model, and leaves every hollow a way to its own ou
   nights: [Picks; 2],
 ) {
   set_time_limit(120s)
-  var ground = with_bursts(bursts), rng = random.new(seed)
-  dig(edit ground, (bursts[0].column, 0), (70 + rng.below(80), 0))
-  for picks in nights {
-    wear(edit ground, edit rng, rng.below(300))
-    for pick in picks {
-      spots = tracing.hollows(ground).filter(cell => ground.reach[cell] != 0)
-      if spots.is_empty() { break }
-      (spot, before) = (spots[Int(pick) % spots.size], model_of(ground))
-      outlet = Outlet.all.first_where(outlet => before.throat_of(spot) == outlet.column * 30)
-        else panic("a hollow has a way out")
-      var model = copy before
-      model.fill(outlet, spot: spot)
-      expect fill_near(edit ground, spot) == (model != before)
-      expect model_of(ground) == model
-      for cell in tracing.hollows(ground) {
-        expect model.throat_of(cell) == before.throat_of(cell) and model.throat_of(cell) is not none
-      }
-    }
-  }
+  compare_with_model(seed, bursts, nights, (edit ground, edit model, pick) => {
+    spots = tracing.hollows(ground).filter(cell => ground.reach[cell] != 0)
+    if spots.is_empty() { return false }
+    spot = spots[Int(pick) % spots.size]
+    outlet = Outlet.all.first_where(outlet => model.throat_of(spot) == outlet.column * 30)
+      else panic("a hollow has a way out")
+    model.fill(outlet, spot: spot)
+    fill_near(edit ground, spot)
+  })
 }

@@ -1,5 +1,77 @@
+import ./digging { dig, with_bursts }
 import ./orders { Order }
-import ./playing { build_ring, run_for }
+import ./playing { build_ring, run_for, run_until }
+
+// The tests of the parts in valley/ use these helpers too.
+
+fn run_turn(edit valley: Valley) {
+  for _ in 0..steps_per_turn { valley.step() }
+}
+
+// The ground only takes its turn when `steps` reaches a multiple of `steps_per_turn`, and setting
+// it to zero keeps it from ever getting there. So these steps are quick, and nothing bursts or
+// wears away.
+fn step_above_ground(edit valley: Valley) {
+  valley.steps = 0
+  valley.step()
+}
+
+// The flood ends in this step, before the ground can take a turn.
+fn end_flood(edit valley: Valley) {
+  valley.flood.seconds = 82.0
+  step_above_ground(edit valley)
+}
+
+// Takes a turn, and compares its heads with those of a seepage that has no solver left from before.
+fn run_checked_turn(edit valley: Valley) {
+  run_until(edit valley, now => (now.steps + 1) % steps_per_turn == 0)
+  before = copy valley
+  valley.step()
+
+  var fresh = Seepage()
+  fresh.set_river(valley.river_level)
+  for outlet in Outlet.all {
+    if before.ground.has_burst(outlet) and before.bags.cap(outlet) == 0 {
+      fresh.set_outlet(outlet, 1.1, before.surface.depths[outlet.column])
+    }
+  }
+
+  fresh.settle(before.ground)
+  expect valley.seepage.heads == fresh.heads
+}
+
+// A flood at its crest, where the toe has burst, with a grain waiting in its throat.
+fn toe_with_a_grain() -> Valley {
+  var valley = Valley(1, 1), heads = List.filled(cell_count, 0.0)
+  valley.flood.seconds = 30.0
+  valley.ground.burst(:toe)
+  heads[Outlet.toe.throat() + 1] = 1.0
+  expect valley.ground.lift(Outlet.toe.throat() + 1, Outlet.toe.throat(), heads)
+  valley
+}
+
+// Digs from the toe toward the river as far as each bend's column, and then up or down to its row.
+fn with_tunnel(bends: [(Int, Int)]) -> Valley {
+  var ground = with_bursts([:toe]), tip = (85, 0)
+  for bend in bends {
+    corner = (bend.0, tip.1)
+    dig(edit ground, tip, corner)
+    dig(edit ground, corner, bend)
+    tip = bend
+  }
+
+  Valley { ..Valley(1, 1), ground }
+}
+
+// Digs down from the toe, under the bank's keel to `column`, and then up to `row`.
+fn with_tunnel_to(column: Int, row: Int) -> Valley { with_tunnel([(85, 6), (column, row)]) }
+
+fn is_pulled(valley: Valley, cell: layout.Cell) -> Bool {
+  :sand(grip) = valley.ground.soil[cell] else return false
+  heads = valley.seepage.heads
+  layout.neighbors(cell)
+    .any(next => valley.ground.is_open(next) and heads[cell] - heads[next] >= grip)
+}
 
 test "a ring raises a pool, which slows both the water and the sand" {
   set_time_limit(120s)
@@ -23,97 +95,13 @@ test "every grain that leaves was pulled by the seepage into an open cell" {
   run_for(edit valley, 15)
   for _ in 0..200 {
     before = copy valley.ground.missing
-    for _ in 0..steps_per_turn { valley.step() }
+    run_turn(edit valley)
     for cell in 0..layout.cell_count {
       if valley.ground.missing[cell] != before[cell] { expect is_pulled(valley, cell) }
     }
   }
 
   expect valley.ground.lifted > 50
-}
-
-fn is_pulled(valley: Valley, cell: layout.Cell) -> Bool {
-  :sand(grip) = valley.ground.soil[cell] else return false
-  heads = valley.seepage.heads
-  layout.neighbors(cell)
-    .any(next => valley.ground.is_open(next) and heads[cell] - heads[next] >= grip)
-}
-
-// A flood at its crest, where the toe has burst, with a grain waiting in its throat.
-fn toe_with_a_grain() -> Valley {
-  var valley = Valley(1, 1), heads = List.filled(cell_count, 0.0)
-  valley.flood.seconds = 30.0
-  valley.ground.burst(:toe)
-  heads[Outlet.toe.throat() + 1] = 1.0
-  expect valley.ground.lift(Outlet.toe.throat() + 1, Outlet.toe.throat(), heads)
-  valley
-}
-
-fn run_turn(edit valley: Valley) {
-  for _ in 0..steps_per_turn { valley.step() }
-}
-
-// The ground takes no turn in these steps, so they're quick, and nothing bursts or wears away.
-fn step_above_ground(edit valley: Valley) {
-  valley.steps = 0
-  valley.step()
-}
-
-// Digs down from the toe, under the bank's keel to `column`, and then up to `row`.
-fn with_tunnel_to(column: Int, row: Int) -> Valley { with_tunnel([(85, 6), (column, row)]) }
-
-// Digs from the toe toward the river as far as each bend's column, and then up or down to its row.
-fn with_tunnel(bends: [(Int, Int)]) -> Valley {
-  var path = List<layout.Cell>(), column = 85, row = 0
-  path.push(Outlet.toe.throat())
-  for bend in bends {
-    while (column, row) != bend {
-      if column > bend.0 {
-        column -= 1
-      } else {
-        row += if row < bend.1 { 1 } else { -1 }
-      }
-
-      path.push(cell_at(column, row))
-    }
-  }
-
-  var ground = Sand(List.filled(cell_count, :sand(0.1))), heads = List.filled(cell_count, 0.0)
-  for i, cell in path { heads[cell] = F64(i) }
-  ground.burst(:toe)
-  for tip in 1..path.size {
-    for _ in 0..3 {
-      expect ground.lift(path[tip], path[tip - 1], heads)
-      for i in reverse 1..tip { expect ground.drift(path[i], path[i - 1], heads) }
-      expect ground.cast_up(:toe)
-    }
-  }
-
-  Valley { ..Valley(1, 1), ground }
-}
-
-// The flood ends in this step, before the ground can take a turn.
-fn end_flood(edit valley: Valley) {
-  valley.flood.seconds = 82.0
-  step_above_ground(edit valley)
-}
-
-// Takes a turn, and compares its heads with those of a seepage that has no solver left from before.
-fn run_checked_turn(edit valley: Valley) {
-  for _ in 1..steps_per_turn { valley.step() }
-  before = copy valley
-  valley.step()
-
-  var fresh = Seepage()
-  fresh.set_river(valley.river_level)
-  for outlet in Outlet.all {
-    if before.ground.has_burst(outlet) and before.bags.cap(outlet) == 0 {
-      fresh.set_outlet(outlet, 1.1, before.surface.depths[outlet.column])
-    }
-  }
-
-  fresh.settle(before.ground)
-  expect valley.seepage.heads == fresh.heads
 }
 
 test "the heads keep up with each burst, cap, pool and new stretch of tunnel" {

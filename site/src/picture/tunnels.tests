@@ -1,4 +1,4 @@
-import ../erosion
+import ../digging { dig, with_bursts }
 import ../playing { run_for }
 import ../valley { Valley }
 
@@ -14,18 +14,8 @@ test "every hollow cell is lit, and nothing is lit far from one" {
 }
 
 test "tunnels that have met are drawn joined" {
-  var ground = Sand(List.filled(cell_count, :sand(0.0)))
-  heads = List.filled_by(cell_count, cell => -F64(layout.column_of(cell)))
-  ground.burst(:toe)
-  ground.burst(:post)
-  for column in reverse 86..103 {
-    (wall, tip) = (layout.cell_at(column, 0), layout.cell_at(column + 1, 0))
-    while not ground.is_open(wall) {
-      _ = ground.lift(wall, tip, heads)
-      _ = ground.cast_up(:post)
-      erosion.carry(edit ground, heads)
-    }
-  }
+  var ground = with_bursts([:toe, :post])
+  dig(edit ground, (103, 0), (86, 0))
 
   meeting = bend(ground, Outlet.toe.throat())
   expect stretches(ground)

@@ -3,7 +3,6 @@ test "the heads keep up with a Fill, which a cap doesn't stop" {
   valley.ground.burst(:stump)
   valley.bags.lay(Outlet.toe.slot())
   end_flood(edit valley)
-  valley.steps = 0
   run_checked_turn(edit valley)
   expect valley.fill(:toe) and valley.bags.cap(:toe) == 1
   run_checked_turn(edit valley)
