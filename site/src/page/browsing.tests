@@ -4,7 +4,8 @@ import test_tabs { BrowserTab, css, open_blank_tab, wait }
 
 pub const outlet_names = ["bank toe", "fence post", "molehill", "old stump"]
 
-// Drawing in software is slow, so it's off except just before a look.
+// Drawing in software is slow, so it's off except just before a look. In this window a cell is five
+// pixels, which is enough to tell small things by their colors.
 pub fn open_valley(has_touch: Bool = false) -> BrowserTab {
   tab = open_blank_tab()
   tab.add_gpu()
@@ -43,7 +44,8 @@ pub fn figure(tab: BrowserTab, selector: Str) -> Int {
 pub fn ways_on(tab: BrowserTab) -> List<Text> { tab.texts(css(".story .row > button")) }
 
 // Where a place in the cross-section is in the window. It's 180 cells wide, and the 62 from 22 down
-// to -40 are in the middle of the room.
+// to -40 are in the middle of the room. This checks the camera, so it mustn't share the camera's
+// code.
 pub fn on_screen(tab: BrowserTab, x: F64, y: F64) -> (F64, F64) {
   room = tab.bounding_box(css(".room"))
   cell = min(room.width / 180.0, room.height / 62.0)
@@ -51,7 +53,8 @@ pub fn on_screen(tab: BrowserTab, x: F64, y: F64) -> (F64, F64) {
 }
 
 pub fn point_at(tab: BrowserTab, x: F64, y: F64) {
-  tab.point_at(css("canvas"), x * 5.0, 256.0 - y * 5.0)
+  (across, down) = on_screen(tab, x, y)
+  tab.point_at(css("canvas"), across, down)
 }
 
 pub fn click_at(tab: BrowserTab, x: F64, y: F64) {
@@ -70,9 +73,9 @@ pub fn draw(tab: BrowserTab) {
   tab.set_gpu_drawing(false)
 }
 
-// In this window a cell is five pixels, and the top edge is 256 pixels above the field.
 pub fn color(tab: BrowserTab, x: F64, y: F64) -> Rgb {
-  seen = tab.color_at(css("canvas"), x * 5.0, 256.0 - y * 5.0)
+  (across, down) = on_screen(tab, x, y)
+  seen = tab.color_at(css("canvas"), across, down)
   rgb(F32(seen.r), F32(seen.g), F32(seen.b))
 }
 

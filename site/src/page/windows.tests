@@ -1,7 +1,8 @@
 // That the page fits windows of every size, and that all of it is in reach there.
 import test_tabs { BoundingBox, BrowserTab, css, wait }
 import ./browsing {
-  bag_figures, draw, figure, on_screen, open_first_night, open_valley, outlet_names, ways_on,
+  bag_figures, click_at, color, draw, figure, on_screen, open_first_night, open_valley,
+  outlet_names, ways_on,
 }
 
 with test_tabs
@@ -51,7 +52,7 @@ fn expect_all_in_view(tab: BrowserTab, width: Int, height: Int) {
     expect parts.all(part => is_inside(part, panel) or not shrunk(part).overlaps(panel))
   }
 
-  expect not tab.overflows_horizontally(css("header, section, section > *, button"))
+  expect not tab.overflows_horizontally(css("header, .posts, section, section > *, button"))
 }
 
 // These have the limits, common screens, and both sides of each size at which the styles change.
@@ -62,8 +63,14 @@ fn expect_all_in_view_in_any_window(tab: BrowserTab) {
     }
   }
 
+  for (width, height) in [(340, 700), (390, 800)] { expect_all_in_view(tab, width, height) }
+
   expect_all_in_view(tab, 1280, 720)
   expect (bank_and_sand(tab).width - 1280.0).abs() < slack
+
+  // The other tests read colors in this window.
+  expect_all_in_view(tab, 900, 542)
+  expect on_screen(tab, 0.0, 0.0) == (0.0, 256.0) and bank_and_sand(tab).width == 900.0
 }
 
 // Where the picture is in several windows, ending with the smallest.
@@ -79,6 +86,8 @@ fn rooms(tab: BrowserTab) -> List<BoundingBox> {
 test "by day, nothing covers a button, a word, the bank or the sand, in any window" {
   set_time_limit(900s)
   tab = open_valley()
+  expect_all_in_view(tab, 390, 800)
+
   wait(24s)
   tab.click("Pause")
   expect tab.is_visible("That sand comes from a growing tunnel. Ring the boil to slow it.")
@@ -90,6 +99,10 @@ test "by night, nothing covers a button, a word, the bank or the sand, in any wi
   tab = open_first_night(6)
   expect_all_in_view_in_any_window(tab)
 
+  // The night's forecast is the longer one, and a narrow phone has all of it.
+  tab.resize(340, 700)
+  expect tab.is_visible("Next crests at 3.72 m")
+
   // The keyboard brings up one more hint, and so does a shift-click, which mustn't move the
   // picture.
   before = rooms(tab)
@@ -98,24 +111,6 @@ test "by night, nothing covers a button, a word, the bank or the sand, in any wi
   for (width, height) in [(320, 553), (568, 320), (1280, 551), (1280, 720)] {
     expect_all_in_view(tab, width, height)
   }
-}
-
-test "the panels fit a phone" {
-  set_time_limit(480s)
-  tab = open_valley()
-  tab.resize(390, 800)
-  wait(400ms)
-  for selector in ["header", ".posts", ".at-post"] {
-    expect not tab.overflows_horizontally(css(selector))
-  }
-}
-
-test "the night's longer forecast fits a narrow phone" {
-  set_time_limit(480s)
-  tab = open_first_night(6)
-  tab.resize(340, 700)
-  wait(400ms)
-  expect tab.is_visible("Next crests at 3.72 m") and not tab.overflows_horizontally(css("#river"))
 }
 
 test "the picture stays still as the words change, from dawn until after the bank has fallen" {
@@ -176,12 +171,11 @@ test "on a small phone, a deep tunnel is seen lit, and a tap fills it" {
   tab.click("Hurry")
   wait(2s)
   draw(tab)
-  (x, y) = on_screen(tab, 58.5, -25.5)
 
   // The tunnel is about a pixel wide here, so it's compared with the dark sand below it.
-  below = on_screen(tab, 58.5, -35.5).1
-  expect tab.color_at(css("canvas"), x, y).r > tab.color_at(css("canvas"), x, below).r + 70
+  expect color(tab, 58.5, -25.5).r > color(tab, 58.5, -35.5).r + 70
 
+  (x, y) = on_screen(tab, 58.5, -25.5)
   tab.finger_down(css("canvas"), x, y)
   tab.finger_up()
   wait(400ms)
@@ -193,11 +187,8 @@ test "in a short window, clicks reach the deepest branch and the crest" {
   set_time_limit(900s)
   tab = open_first_night(6)
   tab.resize(1280, 551)
-  for place in [(58.5, -25.5), (52.5, 18.0)] {
-    (x, y) = on_screen(tab, place.0, place.1)
-    tab.point_at(css("canvas"), x, y)
-    tab.pointer_down()
-    tab.pointer_up()
+  for (x, y) in [(58.5, -25.5), (52.5, 18.0)] {
+    click_at(tab, x, y)
     wait(400ms)
   }
 
