@@ -4,7 +4,8 @@ import ./layout { Cell, Outlet, cell_count, column_of, squared_distance, squared
 import ./sand { Sand, has_grains_for, is_untouched, is_whole }
 import ./tracing { depth, digger_of, is_in_tunnel }
 
-pub const cells_per_press = 20
+// Each press or click buries one bag, and fills up to this many cells.
+pub const cells_per_bag = 20
 
 // A tunnel's cells from the farthest along it, then the nearest to the riverbed, then the leftmost.
 fn queue(ground: Sand, outlet: Outlet) -> List<Cell> {
@@ -29,9 +30,11 @@ pub fn can_fill(ground: Sand, outlet: Outlet) -> Bool {
   ground.can_refill(cell)
 }
 
-pub fn fill(edit ground: Sand, outlet: Outlet) {
-  claim is_filled(old ground, ground, outlet)
-  claim (ground.put_back > old ground.put_back) == is_fillable(old ground, outlet)
+// Fills an outlet's tunnel from its far end. Returns false if it filled nothing.
+pub fn fill(edit ground: Sand, outlet: Outlet) -> Bool {
+  claim result or identical(ground, old ground)
+  claim result == (ground.put_back > old ground.put_back)
+  claim result == is_fillable(old ground, outlet) and is_filled(old ground, ground, outlet)
 
   // No hollow is cut off from its outlet, or handed to another.
   claim every cell: Cell {
@@ -40,7 +43,7 @@ pub fn fill(edit ground: Sand, outlet: Outlet) {
 
   cells = queue(ground, outlet)
   for done, cell in cells {
-    invariant done <= cells_per_press and ground.put_back == old ground.put_back + done * 3
+    invariant done <= cells_per_bag and ground.put_back == old ground.put_back + done * 3
     invariant every at, other in cells {
       if at < done { is_whole(ground, other) } else { is_untouched(old ground, ground, other) }
     }
@@ -55,10 +58,11 @@ pub fn fill(edit ground: Sand, outlet: Outlet) {
     proof keeps_diggers(old ground, ground)
     prove is_next(ground, outlet, cell)
     proof next_cell_decides(ground, outlet, cell)
-    if done == cells_per_press or not ground.refill(cell, outlet) { break }
+    if done == cells_per_bag or not ground.refill(cell, outlet) { return done > 0 }
   }
 
   proof keeps_diggers(old ground, ground)
+  not cells.is_empty()
 }
 
 // Fills the tunnel that `spot` is in from its ends, always taking the one that's nearest to the
@@ -83,7 +87,7 @@ pub fn fill_near(edit ground: Sand, spot: Cell) -> Bool {
   }
 
   outlet = tracing.diggers(ground).get(spot) else panic("the spot is hollow")
-  for done in 0..cells_per_press {
+  for done in 0..cells_per_bag {
     invariant ground.put_back == old ground.put_back + done * 3
     invariant is_only_refilled(old ground, ground, outlet)
     invariant is_nearest_first(old ground, ground, outlet, spot)

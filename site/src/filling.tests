@@ -12,10 +12,10 @@ fn open_places(ground: Sand) -> List<(Int, Int)> {
 test "a press fills twenty cells from the tip, and a throat that burst stays open" {
   var ground = with_bursts([:toe])
   dig(edit ground, (85, 0), (62, 0))
-  fill(edit ground, :toe)
+  expect fill(edit ground, :toe)
   expect open_places(ground) == [(82, 0), (83, 0), (84, 0), (85, 0)] and ground.heaps[0] == 9
 
-  fill(edit ground, :toe)
+  expect fill(edit ground, :toe)
   expect open_places(ground) == [(85, 0)] and ground.missing.sum() == 0
   expect not can_fill(ground, :toe)
 }
@@ -44,7 +44,7 @@ test "a throat that was dug out is filled with its tunnel, which closes its outl
   var ground = with_bursts([:molehill])
   dig(edit ground, (121, 0), (102, 0))
   expect ground.has_burst(:post) and not can_fill(ground, :post)
-  fill(edit ground, :molehill)
+  expect fill(edit ground, :molehill)
   expect open_places(ground) == [(121, 0)] and not ground.has_burst(:post)
 }
 
@@ -58,12 +58,12 @@ test "a press stops at a cell that can't be filled whole, and worn cells stay wo
 
   expect loosen(edit ground, cell_at(84, 0), cell_at(85, 0))
   before = copy ground
-  fill(edit ground, :toe)
+  expect not fill(edit ground, :toe)
   expect not can_fill(before, :toe) and ground == before
 
   // A grain from the cell's own floor makes up the three.
   expect loosen(edit ground, cell_at(84, 1), cell_at(84, 0)) and can_fill(ground, :toe)
-  fill(edit ground, :toe)
+  expect fill(edit ground, :toe)
   expect open_places(ground) == [(85, 0)] and ground.heaps == [0, 0, 0, 0]
   expect ground.missing[cell_at(84, 1)] == 1 and ground.grains_in_water() == 1
 }
@@ -73,7 +73,7 @@ test "a filled cell has its old grip, and its grains aren't mistaken for one tha
   (throat, wall) = (cell_at(85, 0), cell_at(84, 0))
   dig(edit ground, (85, 0), (84, 0))
   expect loosen(edit ground, throat + 1, throat)
-  fill(edit ground, :toe)
+  expect fill(edit ground, :toe)
   expect ground.carried[throat]?.number == 3 and ground.cast_up(:toe)
 
   heads[wall] = 0.09
@@ -232,7 +232,7 @@ test "Fill agrees with the model, and leaves every hollow a way to its own outle
   compare_with_model(seed, bursts, nights, (edit ground, edit model, outlet) => {
     model.fill(outlet)
     is_offered = can_fill(ground, outlet)
-    fill(edit ground, outlet)
+    expect fill(edit ground, outlet) == is_offered
     is_offered
   })
 }

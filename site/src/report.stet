@@ -9,7 +9,7 @@ import ./valley { Phase, Valley }
 
 const meters_per_cell = 0.2
 
-const fill_advice = "Each Fill buries one bag, and packs up to {in_meters(F64(filling.cells_per_press))} of tunnel with sand from the heaps."
+const fill_advice = "Each Fill buries one bag, and packs up to {in_meters(F64(filling.cells_per_bag))} of tunnel with sand from the heaps."
 
 // Less water than this at the house is only a puddle.
 const flooded_depth = 0.25

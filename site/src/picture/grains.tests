@@ -36,7 +36,7 @@ test "a Fill takes its grains out of the picture at once, even those that are st
   shown.follow(ground, 0)
   expect shown.spouts.size == 63
 
-  filling.fill(edit ground, :toe)
+  expect filling.fill(edit ground, :toe)
   shown.follow(ground, 0)
   expect shown.spouts.size == 3 and shown.landed() == [0, 0, 0, 0]
 }

@@ -1,8 +1,16 @@
 // When a tunnel can be filled, and what that costs. filling.stet chooses the cells.
 part of valley
 
+fn Valley.can_bury_bag(self) -> Bool { @is_between_floods() and @bags.pile > 0 }
+
+// A press and a click both fill first, and only pay if they filled something.
+fn Valley.pay_for_filling(edit self) {
+  @bags.bury()
+  @seepage.note_new_tunnel()
+}
+
 pub fn Valley.can_fill(self, outlet: Outlet) -> Bool {
-  @is_between_floods() and @bags.pile > 0 and filling.can_fill(@ground, outlet)
+  @can_bury_bag() and filling.can_fill(@ground, outlet)
 }
 
 // One press of Fill. Returns false if it did nothing.
@@ -22,11 +30,9 @@ pub fn Valley.fill(edit self, outlet: Outlet) -> Bool {
 
   claim identical(self, Valley { ..old self, bags: @bags, ground: @ground, seepage: @seepage })
 
-  if not @can_fill(outlet) { return false }
-  @bags.bury()
-  filling.fill(edit @ground, outlet)
-  @seepage.note_new_tunnel()
-  true
+  has_filled = @can_bury_bag() and filling.fill(edit @ground, outlet)
+  if has_filled { @pay_for_filling() }
+  has_filled
 }
 
 // The cell that a click would fill around. Tunnels can only be clicked when Fill works.
@@ -55,8 +61,7 @@ pub fn Valley.fill_near(edit self, spot: Cell) -> Bool {
 
   claim identical(self, Valley { ..old self, bags: @bags, ground: @ground, seepage: @seepage })
 
-  if @bags.pile == 0 or not filling.fill_near(edit @ground, spot) { return false }
-  @bags.bury()
-  @seepage.note_new_tunnel()
-  true
+  has_filled = @can_bury_bag() and filling.fill_near(edit @ground, spot)
+  if has_filled { @pay_for_filling() }
+  has_filled
 }
