@@ -2,7 +2,7 @@
 // whether each is allowed.
 import ./layout { Cell, Outlet, cell_count, column_of, squared_distance, squared_gap_to_river }
 import ./sand { Sand, has_grains_for, is_untouched, is_whole }
-import ./tracing { depth, digger_of, is_in_tunnel }
+import ./tracing { depth, digger_of, is_in_tunnel, keeps_outlets }
 
 // Each press or click buries one bag, and fills up to this many cells.
 pub const cells_per_bag = 20
@@ -35,11 +35,7 @@ pub fn fill(edit ground: Sand, outlet: Outlet) -> Bool {
   claim result or identical(ground, old ground)
   claim result == (ground.put_back > old ground.put_back)
   claim result == is_fillable(old ground, outlet) and is_filled(old ground, ground, outlet)
-
-  // No hollow is cut off from its outlet, or handed to another.
-  claim every cell: Cell {
-    ground.reach[cell] is none or digger_of(ground, cell) == digger_of(old ground, cell)
-  }
+  claim keeps_outlets(old ground, ground)
 
   cells = queue(ground, outlet)
   for done, cell in cells {
@@ -75,15 +71,11 @@ pub fn fill_near(edit ground: Sand, spot: Cell) -> Bool {
   claim digger_of(old ground, spot) is some(digger)
     and result == is_fillable_near(old ground, digger, spot)
     and is_filled_near(old ground, ground, digger, spot)
+  claim keeps_outlets(old ground, ground)
 
   // Each cell is the nearest end that's left when its turn comes.
   claim before Sand.refill(now, cell, source) {
     digger_of(old ground, spot) == source and is_nearest_end(now, source, spot, cell)
-  }
-
-  // No hollow is cut off from its outlet, or handed to another.
-  claim every cell: Cell {
-    ground.reach[cell] is none or digger_of(ground, cell) == digger_of(old ground, cell)
   }
 
   outlet = tracing.diggers(ground).get(spot) else panic("the spot is hollow")
@@ -124,9 +116,9 @@ fn nearest_end(ground: Sand, outlet: Outlet, spot: Cell) -> Cell? {
 
 proof fn keeps_diggers(before: Sand, after: Sand) {
   require tracing.keeps_ways_out(before, after)
-  claim every cell: Cell {
-    after.reach[cell] is none or digger_of(after, cell) == digger_of(before, cell)
-  } by {
+  claim keeps_outlets(before, after)
+
+  prove every cell: Cell { tracing.keeps_outlet(before, after, cell) } by {
     tracing.keeps_digger(before, after, cell)
   }
 }

@@ -5,7 +5,7 @@ import ./flood { FloodNumber, flood_count }
 import ./layout { Outlet }
 import ./season { Way }
 import ./tracing
-import ./valley { Phase, Valley }
+import ./valley { Phase, Valley, is_night_shift }
 
 const meters_per_cell = 0.2
 
@@ -110,7 +110,7 @@ pub fn Report.new(world: Valley) -> Report {
         and filling.is_fillable(world.ground, card.outlet))
   }
 
-  claim result.offers_fill == (world.phase is :held and world.flood.number <= 2)
+  claim result.offers_fill == is_night_shift(world)
 
   Report {
     number: world.flood.number,
@@ -141,7 +141,7 @@ fn forecast(world: Valley) -> Text {
 
 fn crest_of(world: Valley) -> Crest {
   // Between floods, it's judged by the height of the coming one.
-  claim if world.phase is :held and world.flood.number <= 2 {
+  claim if is_night_shift(world) {
     result
       == (if world.crest_top() < [18.6, 20.0][world.flood.number - 1] {
         :too_low

@@ -5,7 +5,7 @@ import ./orders { Order }
 import ./pointing { Point }
 import ./surface { step_seconds }
 import ./tracing { is_in_tunnel }
-import ./valley { Valley }
+import ./valley { Valley, is_night_shift }
 
 // Until the player has moved a bag, a night ends by itself after this long.
 const night_seconds = 30.0
@@ -18,7 +18,7 @@ pub table Way | label: Str {
 
 // The ways on that are offered, with the usual one first.
 pub fn ways_on(world: Valley) -> List<Way> {
-  claim result.has(:next_flood) == (world.phase is :held and world.flood.number <= 2)
+  claim result.has(:next_flood) == is_night_shift(world)
   claim result.has(:try_again) == (world.phase is :lost(_))
   claim result.has(:new_winter) == (world.phase is :held | :lost(_))
 
@@ -69,9 +69,7 @@ fn Season.step(edit self) {
 }
 
 pub fn Season.obey(edit self, order: Order) {
-  claim old @world.phase is :flooding
-    or (old @world.phase is :held and old @world.flood.number <= 2)
-    or identical(self, old self)
+  claim old @world.phase is :flooding or is_night_shift(old @world) or identical(self, old self)
   claim identical(@world.ground, old @world.ground) and @world.bags.torn == old @world.bags.torn
   claim @world.bags.buried == old @world.bags.buried
   claim @has_moved_a_bag == (old @has_moved_a_bag or @world.bags != old @world.bags)
@@ -92,8 +90,7 @@ pub fn Season.fill(edit self, outlet: Outlet) {
 // A click on a tunnel fills it. Any other lays a bag in `slot`, the place above or below it.
 pub fn Season.click(edit self, at: Point, slot: Slot?) {
   spec was = old @world
-  spec is_night_shift = was.phase is :held and was.flood.number <= 2
-  spec is_on_tunnel = is_night_shift and pointing.is_on_tunnel(was.ground, at)
+  spec is_on_tunnel = is_night_shift(was) and pointing.is_on_tunnel(was.ground, at)
 
   // A click on a tunnel never lays a bag. It buries one just when it fills a cell.
   claim if is_on_tunnel { @world.bags.stacks == was.bags.stacks }
@@ -109,7 +106,7 @@ pub fn Season.click(edit self, at: Point, slot: Slot?) {
   // Any other click is an order to lay a bag, if it's where one can stand.
   claim is_on_tunnel or identical(@world.ground, was.ground)
   claim if not is_on_tunnel {
-    if slot is some(place) and (was.phase is :flooding or is_night_shift) {
+    if slot is some(place) and (was.phase is :flooding or is_night_shift(was)) {
       orders.is_laid(was.bags, @world.bags, place)
     } else {
       identical(self, old self)
@@ -145,9 +142,7 @@ pub fn Season.way_unasked(self) -> Way? {
   claim (result is not none)
     == (@world.phase is :held | :lost(_) and @world.phase_seconds > 30.0 and not @has_moved_a_bag)
   claim result is not some(:try_again)
-  claim if result is some(way) {
-    (way is :next_flood) == (@world.phase is :held and @world.flood.number <= 2)
-  }
+  claim if result is some(way) { (way is :next_flood) == is_night_shift(@world) }
 
   if @has_moved_a_bag or not (@world.phase.is_night() and @world.phase_seconds > night_seconds) {
     return none

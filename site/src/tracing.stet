@@ -57,7 +57,7 @@ pub fn tunnel(ground: Sand, outlet: Outlet) -> List<Cell> {
 pub proof fn keeps_digger(before: Sand, after: Sand, cell: Cell) {
   require keeps_ways_out(before, after)
   decreases depth(after, cell)
-  claim after.reach[cell] is none or digger_of(after, cell) == digger_of(before, cell)
+  claim keeps_outlet(before, after, cell)
 
   if after.way_out(cell) is some(next) { keeps_digger(before, after, next) }
 }
@@ -67,6 +67,15 @@ pub spec fn keeps_ways_out(before: Sand, after: Sand) -> Bool {
     after.reach[cell] is none
       or (after.reach[cell] == before.reach[cell] and after.way_out(cell) == before.way_out(cell))
   }
+}
+
+// No hollow that's left is cut off from its outlet, or handed to another.
+pub spec fn keeps_outlets(before: Sand, after: Sand) -> Bool {
+  every cell: Cell { keeps_outlet(before, after, cell) }
+}
+
+pub spec fn keeps_outlet(before: Sand, after: Sand, cell: Cell) -> Bool {
+  after.reach[cell] is none or digger_of(after, cell) == digger_of(before, cell)
 }
 
 // The outlet whose throat a hollow's way out comes to in the end.

@@ -3,7 +3,7 @@ part of valley
 
 // The flood to get ready for. Between floods that's the next one, which hasn't begun to rise.
 pub fn Valley.forecast(self) -> Flood {
-  claim if @phase is :held and @flood.number <= 2 {
+  claim if is_night_shift(self) {
     result.number == @flood.number + 1 and result.seconds == 0.0
   } else {
     identical(result, @flood)

@@ -15,10 +15,10 @@ pub fn Valley.can_fill(self, outlet: Outlet) -> Bool {
 
 // One press of Fill. Returns false if it did nothing.
 pub fn Valley.fill(edit self, outlet: Outlet) -> Bool {
-  spec is_night_shift = old @phase is :held and old @flood.number <= 2
-
   claim result
-    == (is_night_shift and old @bags.pile > 0 and filling.is_fillable(old @ground, outlet))
+    == (is_night_shift(old self)
+      and old @bags.pile > 0
+      and filling.is_fillable(old @ground, outlet))
   claim result or identical(self, old self)
   claim if result {
     filling.is_filled(old @ground, @ground, outlet)
@@ -28,17 +28,17 @@ pub fn Valley.fill(edit self, outlet: Outlet) -> Bool {
       and @bags.stacks == old @bags.stacks
   }
 
+  claim tracing.keeps_outlets(old @ground, @ground)
   claim identical(self, Valley { ..old self, bags: @bags, ground: @ground, seepage: @seepage })
 
-  has_filled = @can_bury_bag() and filling.fill(edit @ground, outlet)
-  if has_filled { @pay_for_filling() }
-  has_filled
+  has_worked = @can_bury_bag() and filling.fill(edit @ground, outlet)
+  if has_worked { @pay_for_filling() }
+  has_worked
 }
 
 // The cell that a click would fill around. Tunnels can only be clicked when Fill works.
 pub fn Valley.spot_at(self, at: Point) -> Cell? {
-  claim (result is not none)
-    == (@phase is :held and @flood.number <= 2 and pointing.is_on_tunnel(@ground, at))
+  claim (result is not none) == (is_night_shift(self) and pointing.is_on_tunnel(@ground, at))
   claim if result is some(cell) { pointing.is_spot(@ground, at, cell) }
 
   if @is_between_floods() { pointing.spot_at(@ground, at) } else { none }
@@ -54,14 +54,10 @@ pub fn Valley.fill_near(edit self, spot: Cell) -> Bool {
     and (not result or filling.is_filled_near(old @ground, @ground, outlet, spot))
   claim @bags.buried == old @bags.buried + (if result { 1 } else { 0 })
   claim @bags.stacks == old @bags.stacks and @bags.torn == old @bags.torn
-  claim every cell: Cell {
-    @ground.reach[cell] is none
-      or tracing.digger_of(@ground, cell) == tracing.digger_of(old @ground, cell)
-  }
-
+  claim tracing.keeps_outlets(old @ground, @ground)
   claim identical(self, Valley { ..old self, bags: @bags, ground: @ground, seepage: @seepage })
 
-  has_filled = @can_bury_bag() and filling.fill_near(edit @ground, spot)
-  if has_filled { @pay_for_filling() }
-  has_filled
+  has_worked = @can_bury_bag() and filling.fill_near(edit @ground, spot)
+  if has_worked { @pay_for_filling() }
+  has_worked
 }

@@ -51,6 +51,12 @@ fn Valley.is_undermined(self) -> Bool {
 
 // The rest of this file defines the words that the claims use.
 
+// The night after the first or second flood was held. The code asks `is_between_floods`, and the
+// claims ask this, so that a slip in one can't hide in the other.
+pub spec fn is_night_shift(world: Valley) -> Bool {
+  world.phase is :held and world.flood.number <= 2
+}
+
 // Some open cell is within 0.40 m of the riverbed, which is two cells, in any direction.
 spec fn has_reached_river(ground: Sand) -> Bool {
   any cell in 0..cell_count {
