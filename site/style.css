@@ -19,8 +19,8 @@ small { display: block; font-size: 0.75rem; color: #d2dce4; }
 section { padding: 0.5rem 0.7rem; border-radius: 0.5rem; background: #0b1420c4; white-space: nowrap; }
 
 /* Clicks pass through the panels to the picture, except on a card or a button. */
-header, .posts { position: relative; isolation: isolate; pointer-events: none; }
-header button, .posts section { pointer-events: auto; }
+header, .cards { position: relative; isolation: isolate; pointer-events: none; }
+header button, .cards section { pointer-events: auto; }
 
 /* The header keeps enough height for the longest news and the hints, so that the picture stays still. */
 main { --header: clamp(10.25rem, 12.5vw, 11.5rem); }
@@ -44,7 +44,7 @@ canvas:focus-visible ~ header #keys { display: block; }
 
 /* The columns line up with the weak spots, as nearly as a card's least width allows. `--span` is
    about the cross-section's width. */
-.posts {
+.cards {
   --span: min(100vw, (100vh - var(--header) - 6.5rem) * 180 / 62);
   --card: max(var(--span) * 0.1, 8rem);
   --gap: max(var(--span) * 0.333 - var(--card) * 2.5, 0px);
@@ -54,11 +54,11 @@ canvas:focus-visible ~ header #keys { display: block; }
   justify-content: end;
   grid-template-columns: var(--card) var(--gap) repeat(4, var(--card));
 }
-.posts section { margin-inline: 2px; padding: 0.35rem 0.45rem 0.45rem; border-top: 2px solid var(--tone, #b9c9d6); white-space: normal; }
-.posts p { font-size: 0.85rem; line-height: 1.2; }
-.posts .urgent { background: #5a1c10e0; }
-.posts footer { display: flex; gap: 3px; margin-top: 0.25rem; }
-.posts button { flex: auto; min-width: 0; min-height: 1.8rem; height: auto; padding: 0 0.2rem; font-size: 0.8rem; }
+.cards section { margin-inline: 2px; padding: 0.35rem 0.45rem 0.45rem; border-top: 2px solid var(--tone, #b9c9d6); white-space: normal; }
+.cards p { font-size: 0.85rem; line-height: 1.2; }
+.cards .urgent { background: #5a1c10e0; }
+.cards footer { display: flex; gap: 3px; margin-top: 0.25rem; }
+.cards button { flex: auto; min-width: 0; min-height: 1.8rem; height: auto; padding: 0 0.2rem; font-size: 0.8rem; }
 
 /* A tooltip may lie over a button or a tunnel, so the pointer goes through it. */
 .floating-panel { pointer-events: none; }
@@ -71,7 +71,7 @@ canvas:focus-visible ~ header #keys { display: block; }
 
 @media (max-width: 1000px), (max-height: 480px) {
   main { --header: 15rem; }
-  .posts { width: min(100% - 0.5rem, 46rem); margin-inline: auto; padding-right: 0; grid-template-columns: repeat(5, minmax(0, 1fr)); }
+  .cards { width: min(100% - 0.5rem, 46rem); margin-inline: auto; padding-right: 0; grid-template-columns: repeat(5, minmax(0, 1fr)); }
   .at-toe { grid-column: auto; }
 }
 
@@ -94,10 +94,10 @@ canvas:focus-visible ~ header #keys { display: block; }
   .figures section::before { content: ""; order: 1; width: 100%; }
   .figures small, .figures progress { order: 2; }
   .figures progress { height: 0.2rem; margin-top: 0.1rem; }
-  .posts { min-height: 5.375rem; padding-bottom: 0.2rem; }
-  .posts section { padding: 0.1rem 0.25rem 0.2rem; line-height: 1.2; }
-  .posts p { font-size: 0.75rem; }
-  .posts button { padding: 0; font-size: 0.75rem; }
+  .cards { min-height: 5.375rem; padding-bottom: 0.2rem; }
+  .cards section { padding: 0.1rem 0.25rem 0.2rem; line-height: 1.2; }
+  .cards p { font-size: 0.75rem; }
+  .cards button { padding: 0; font-size: 0.75rem; }
 }
 
 @media (max-height: 480px) {
@@ -117,10 +117,10 @@ canvas:focus-visible ~ header #keys { display: block; }
   .figures section { display: block; padding-inline: 0.25rem; }
   .figures h2 { letter-spacing: 0; }
   #river small { white-space: normal; text-wrap: balance; }
-  .posts section { margin-inline: 1px; padding-inline: 0.15rem; }
-  .posts h2 { font-size: 0.65rem; letter-spacing: 0; text-transform: none; }
-  .posts p { min-height: 2lh; }
-  .posts small { font-size: 0.65rem; }
-  .posts footer { flex-direction: column; height: clamp(7.25rem, 21vh, 9.5rem); }
-  .posts button { min-height: 0; }
+  .cards section { margin-inline: 1px; padding-inline: 0.15rem; }
+  .cards h2 { font-size: 0.65rem; letter-spacing: 0; text-transform: none; }
+  .cards p { min-height: 2lh; }
+  .cards small { font-size: 0.65rem; }
+  .cards footer { flex-direction: column; height: clamp(7.25rem, 21vh, 9.5rem); }
+  .cards button { min-height: 0; }
 }

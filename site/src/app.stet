@@ -1,4 +1,4 @@
-// The page: a picture that fills the window, with a few panels over it.
+// The page: a picture that fills the window, with panels above and below its cross-section.
 import widgets/tooltips
 import ./game
 import ./panels
@@ -10,7 +10,7 @@ view Page() {
       <p class="alert">"This page needs WebGPU."</p>
     } else if game.latest is some(now) {
       <panels.Heading now={now}/>
-      <panels.Posts now={now}/>
+      <panels.Cards now={now}/>
     }
     <tooltips.Tooltips/>
   </main>

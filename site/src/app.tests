@@ -83,7 +83,7 @@ test "by night, Fill shortens the light, and Try again undoes it after the next 
   wait(9s)
   tab.click("Pause")
   draw(tab)
-  at_nightfall = tab.texts(css(".story p, .posts p, #grains strong, {bag_figures}"))
+  at_nightfall = tab.texts(css(".story p, .cards p, #grains strong, {bag_figures}"))
   expect tab.has_text(css(".story p"), "Each Fill buries one bag")
   expect count_in(tab, (72, -16), (76, -7), is_lit) > 0
 
@@ -115,7 +115,7 @@ test "by night, Fill shortens the light, and Try again undoes it after the next 
   expect not tab.is_visible("Fill the bank toe") and tab.is_disabled("Clear the bank toe")
   tab.click("Try again")
   wait(400ms)
-  expect tab.texts(css(".story p, .posts p, #grains strong, {bag_figures}")) == at_nightfall
+  expect tab.texts(css(".story p, .cards p, #grains strong, {bag_figures}")) == at_nightfall
 
   tab.click("Start a new winter")
   wait(400ms)

@@ -10,7 +10,7 @@ fn after_seeping(river_level: F64) -> Sand {
     water.settle(ground)
     _ = ground.cast_up(:toe)
     carry(edit ground, water.heads)
-    if scour(edit ground, water.heads, edit rng) { water.note_new_tunnel() }
+    if scour(edit ground, water.heads, edit rng) { water.note_changed_paths() }
   }
 
   ground

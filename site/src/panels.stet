@@ -73,12 +73,12 @@ view Figures(now: Report) {
 }
 
 // In a wide window, each card sits right under the place that it's about.
-pub view Posts(now: Report) {
-  <div class="posts">
+pub view Cards(now: Report) {
+  <div class="cards">
     <section id="crest" class.urgent={now.crest is not :high_enough}>
       <h2>"Crest"</h2>
       <p>{now.crest.label}</p>
-      <small>{now.bank_top}</small>
+      <small>{now.crest_top}</small>
       <footer>
         <OrderButton now={now} order={:raise_crest} label="Raise the crest">"Raise"</OrderButton>
         <OrderButton now={now} order={:clear_crest} label="Clear the crest">
@@ -86,11 +86,11 @@ pub view Posts(now: Report) {
         </OrderButton>
       </footer>
     </section>
-    for boil in now.boils { <BoilPost now={now} boil={boil}/> }
+    for boil in now.boils { <BoilCard now={now} boil={boil}/> }
   </div>
 }
 
-view BoilPost(now: Report, boil: BoilReport) {
+view BoilCard(now: Report, boil: BoilReport) {
   name = boil.outlet.label.lower_ascii()
   is_urgent = boil.tunnel is none and boil.condition is :straining | :muddy
 
@@ -101,7 +101,6 @@ view BoilPost(now: Report, boil: BoilReport) {
     <footer>
       if now.offers_fill {
         <button
-          class="fill"
           aria-label="Fill the {name}"
           data-tip="Bury a bag to fill this tunnel, from its far end."
           data-tip-side="right"

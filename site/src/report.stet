@@ -5,7 +5,7 @@ import ./flood { FloodNumber, flood_count }
 import ./layout { Outlet }
 import ./season { Way }
 import ./tracing
-import ./valley { Phase, Valley, is_night_shift }
+import ./valley { Valley, is_night_shift }
 
 const meters_per_cell = 0.2
 
@@ -54,11 +54,10 @@ pub data BoilReport {
 
 pub data Report {
   number: FloodNumber,
-  phase: Phase,
   percent_passed: Int,
   river: Text,
   forecast: Text,
-  bank_top: Text,
+  crest_top: Text,
   crest: Crest,
   stock: bags.Bags,
   missing: Int,
@@ -76,7 +75,7 @@ pub fn Report.new(world: Valley) -> Report {
   claim result.missing == world.ground.lifted - world.ground.put_back
   claim result.in_water == world.ground.carried.count(grain => grain is not none)
   claim result.stock == world.bags
-  claim result.phase == world.phase and result.number == world.flood.number
+  claim result.number == world.flood.number
 
   // Each outlet has a card with its own heap. It says Capped only under a cap, and never says that
   // a capped outlet is running.
@@ -114,11 +113,10 @@ pub fn Report.new(world: Valley) -> Report {
 
   Report {
     number: world.flood.number,
-    phase: world.phase,
     percent_passed: (world.flood.seconds / flood.flood_seconds * 100.0).to_int_clamped(0, 100),
     river: in_meters(world.river_level),
     forecast: forecast(world),
-    bank_top: in_meters(world.crest_top()),
+    crest_top: in_meters(world.crest_top()),
     crest: crest_of(world),
     stock: world.bags,
     missing: world.ground.missing.sum(),

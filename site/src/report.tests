@@ -36,11 +36,11 @@ test "the last flood needs two bags on the crest, one on top of the other" {
   var world = Valley(1, 3)
   world.bags.lay(16)
   world.bags.lay(18)
-  expect Report(world).bank_top == "3.95 m" and Report(world).forecast == "Crests at 4.00 m"
+  expect Report(world).crest_top == "3.95 m" and Report(world).forecast == "Crests at 4.00 m"
   expect Report(world).news == "This flood will be higher than the bank. Raise the crest."
 
   world.bags.lay(18)
-  expect Report(world).bank_top == "4.30 m" and Report(world).crest == :high_enough
+  expect Report(world).crest_top == "4.30 m" and Report(world).crest == :high_enough
 }
 
 test "a close call is measured from the tunnel's tip to the riverbed" {

@@ -292,7 +292,7 @@ test "a winter with both crest bags on the middle ends with the last flood held"
 test "the same winter with one bag on each end of the crest ends with the crest cut" {
   set_time_limit(480s)
   var season = at_last_dawn(:lay(16), :lay(18))
-  expect (Report(season.world).crest.label, Report(season.world).bank_top) == ("Too low", "3.95 m")
+  expect (Report(season.world).crest.label, Report(season.world).crest_top) == ("Too low", "3.95 m")
 
   run_until(edit season, is_decided)
   expect season.world.phase == :collapsing(:overtopped)

@@ -42,7 +42,8 @@ pub spec fn Seepage.flows_as(self, other: Seepage) -> Bool {
   identical(@heads, other.heads) and identical(@vents, other.vents)
 }
 
-pub fn Seepage.note_new_tunnel(edit self) { @solver = none }
+// Call this whenever a cell opens or is filled.
+pub fn Seepage.note_changed_paths(edit self) { @solver = none }
 
 pub fn Seepage.head_under(self, outlet: Outlet) -> F64 { @heads[outlet.throat()] }
 

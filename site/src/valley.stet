@@ -27,8 +27,8 @@ const crack_ease = 1.1
 // faster.
 const catchment = 2.5
 
-// Bags keeps its own rules, so the page can move them directly. `loosened_at` is the latest of this
-// flood's steps in which a grain came loose.
+// Bags keeps its own rules, so a Season can carry out orders on them directly. `loosened_at` is the
+// latest of this flood's steps in which a grain came loose.
 pub type Valley {
   pub bags: Bags,
   pub readonly ground: Sand,
@@ -165,7 +165,7 @@ fn Valley.take_turn(edit self) {
 
   // Even low water can wear away a tunnel's tip, which would undo a result that's been announced.
   if @phase is :held { return }
-  if erosion.scour(edit @ground, @seepage.heads, edit @rng) { @seepage.note_new_tunnel() }
+  if erosion.scour(edit @ground, @seepage.heads, edit @rng) { @seepage.note_changed_paths() }
 }
 
 fn Valley.settle_seepage(edit self) {

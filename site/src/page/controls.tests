@@ -24,7 +24,7 @@ test "the buttons ring, cap, raise and clear, and the panels keep count" {
 
   wait(400ms)
   expect tab.texts(css("#bags strong, #bags small")) == ["30", "6 laid", "0 torn", "0 buried"]
-  expect tab.texts(css(".posts p")) == ["High enough", "Quiet", "Quiet", "Capped", "Quiet"]
+  expect tab.texts(css(".cards p")) == ["High enough", "Quiet", "Quiet", "Capped", "Quiet"]
   expect tab.texts(css("#crest small")) == ["3.95 m"]
 
   tab.click("Clear the fence post")
@@ -170,7 +170,7 @@ test "the keyboard lays a bag in every place that takes one, and takes each back
   }
 
   wait(400ms)
-  expect tab.texts(css(".posts p"))[1..] == ["Capped", "Capped", "Capped", "Capped"]
+  expect tab.texts(css(".cards p"))[1..] == ["Capped", "Capped", "Capped", "Capped"]
   expect figure(tab, "#bags strong") == 10 and tab.texts(css("#crest small")) == ["3.95 m"]
 
   // Only one bag is taken from each place, so none is left only if they were all different.

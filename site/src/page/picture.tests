@@ -71,7 +71,7 @@ test "a ring fills with a pool, and the grains on the page add up" {
   expect tab.texts(css("#river strong, .at-toe p")) == ["3.40 m", "Carrying sand"]
   expect figure(tab, "#grains strong") == figure(tab, "#grains small")
   expect figure(tab, "#grains small:first-of-type")
-    == figure(tab, ".posts section:not(#crest) small")
+    == figure(tab, ".cards section:not(#crest) small")
   expect figure(tab, ".at-toe small") > 10
 }
 

@@ -40,7 +40,7 @@ test "Fill's tooltip hides no tunnel's length, and blocks no button that it lies
       wait(400ms)
       expect tab.has_text(tooltip, "Bury a bag")
       tip = tab.bounding_box(tooltip)
-      expect not tab.bounding_boxes(css(".posts p")).any(length => length.overlaps(tip))
+      expect not tab.bounding_boxes(css(".cards p")).any(length => length.overlaps(tip))
     }
   }
 

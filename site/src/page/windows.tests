@@ -52,7 +52,7 @@ fn expect_all_in_view(tab: BrowserTab, width: Int, height: Int) {
     expect parts.all(part => is_inside(part, panel) or not shrunk(part).overlaps(panel))
   }
 
-  expect not tab.overflows_horizontally(css("header, .posts, section, section > *, button"))
+  expect not tab.overflows_horizontally(css("header, .cards, section, section > *, button"))
 }
 
 // These have the limits, common screens, and both sides of each size at which the styles change.

@@ -6,7 +6,7 @@ fn Valley.can_bury_bag(self) -> Bool { @is_between_floods() and @bags.pile > 0 }
 // A press and a click both fill first, and only pay if they filled something.
 fn Valley.pay_for_filling(edit self) {
   @bags.bury()
-  @seepage.note_new_tunnel()
+  @seepage.note_changed_paths()
 }
 
 pub fn Valley.can_fill(self, outlet: Outlet) -> Bool {

@@ -75,7 +75,7 @@ fn Valley.work_outlet(edit self, outlet: Outlet) {
   if @boils[Int(outlet)].bear(load, @seal_strength(outlet), turn_seconds) {
     @bags.tear(outlet.slot())
     @ground.burst(outlet)
-    @seepage.note_new_tunnel()
+    @seepage.note_changed_paths()
   }
 }
 
