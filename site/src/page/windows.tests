@@ -113,6 +113,20 @@ test "by night, nothing covers a button, a word, the bank or the sand, in any wi
   }
 }
 
+// The picture's size is set by the first window's width, and by the second's height.
+test "in a wide window, each card stands under its place" {
+  set_time_limit(480s)
+  tab = open_valley()
+  for (width, height) in [(1280, 720), (2560, 900)] {
+    tab.resize(width, height)
+    cards = tab.bounding_boxes(css(".cards section"))
+    for at, x in [52.5, 85.5, 103.5, 121.5, 139.5] {
+      middle = cards[at].x + cards[at].width / 2.0
+      expect on_screen(tab, x - 0.5, 0.0).0 < middle < on_screen(tab, x + 0.5, 0.0).0
+    }
+  }
+}
+
 test "the picture stays still as the words change, from dawn until after the bank has fallen" {
   set_time_limit(900s)
   tab = open_valley()

@@ -8,6 +8,8 @@ pub const sand_top = F32(-layout.clay_depth)
 pub const sand_bottom = F32(-layout.clay_depth - layout.rows)
 
 // No panel covers what's between these, from two bags on the crest to the sand's ragged foot.
+// That's 180 by 62 cells, and `--shape` in style.css has to agree, to put the cards under their
+// places.
 const highest_clear: F32 = 22
 const lowest_clear = sand_bottom - 3
 
