@@ -7,6 +7,20 @@ import ./page/browsing {
 
 with test_tabs
 
+test "the README's first flood is held, with its six Rings pressed at a person's speed" {
+  set_time_limit(900s)
+  tab = open_valley()
+  for _ in 0..6 {
+    wait(700ms)
+    tab.click("Ring the bank toe")
+  }
+
+  tab.click("Hurry")
+  wait(21s)
+  expect tab.has_text(css(".story p"), "The bank held. The nearest tunnel stopped 5.10 m short")
+  expect tab.texts(css("#bags strong, #crest p")) == ["24", "Too low"]
+}
+
 test "left alone, the bank falls, the farm floods, and the tunnel that did it is lit up" {
   set_time_limit(900s)
   tab = open_valley()
